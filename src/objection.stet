@@ -1,0 +1,47 @@
+// Finds what a page has against an answer. This module sees the book, and never the history.
+import ./answer { Answer, Ranking, Reader }
+import ./book { Bookmark, BookmarkPages, Note, Page, Stain }
+
+pub type Objection =
+  | wrote_beyond(writer: Reader)
+  | bends(later: Reader, earlier: Reader)
+  | ink(Note, Stain)
+  | bookmark(owner: Reader, Bookmark, Stain)
+
+pub fn to_answer(page: Page, answer: Answer, bookmarks: BookmarkPages) -> Objection? {
+  claim (result is none) == book.explains(answer, page, bookmarks)
+
+  to_turns(page, answer.turns)
+    else to_stops(page, answer.stops, bookmarks)
+    else to_owner(page, answer)
+}
+
+// The order and the stops can each be objected to alone, which lets a search rule most out early.
+pub fn to_turns(page: Page, turns: Ranking) -> Objection? {
+  for i in 1..page.notes.size {
+    earlier = page.notes[i - 1].writer
+    later = page.notes[i].writer
+    if turns.place_of(later) < turns.place_of(earlier) { return :bends(later, earlier) }
+  }
+
+  stain = try page.stain
+  note = try page.notes.first_where(each_note => {
+    each_note.is_soaked != (turns.place_of(each_note.writer) < turns.place_of(stain.spiller))
+  })
+
+  :ink(note, stain)
+}
+
+pub fn to_stops(page: Page, stops: Ranking, bookmarks: BookmarkPages) -> Objection? {
+  beyond = try page.notes.first_where(note => bookmarks[stops.place_of(note.writer)] < page.number)
+  :wrote_beyond(beyond.writer)
+}
+
+fn to_owner(page: Page, answer: Answer) -> Objection? {
+  stain = try page.stain
+  bookmark = try page.bookmark
+  if stain.liquid is :seawater { return none }
+  owner = answer.stops.reader_at(bookmark.place)
+  if bookmark.is_stained == answer.is_before(owner, stain.spiller) { return none }
+  :bookmark(owner, bookmark, stain)
+}
