@@ -1,0 +1,172 @@
+// Makes up a summer. This only proposes histories, and `Puzzle.of` decides whether one will do.
+//
+// Notes alone would make a puzzle that's solved by looking. So each summer leaves two things
+// unwritten, which only the coffee on the bookmarks can settle: the order of one pair of neighbors,
+// and how far one quiet reader got.
+import random { Rng }
+import ./answer { Answer, Place, Reader, all_rankings, reader_count }
+import ./book { Book, BookmarkPages, Liquid, PageNumber, Stain }
+import ./history { History }
+import ./puzzle { Puzzle }
+
+// The same number always gives the same book.
+pub type BookNumber = Int where it >= 1
+
+const bookmark_spacing = 35
+const bookmark_jitter = 9
+
+// Pairs who weren't neighbors aren't needed, but they give the player somewhere to start.
+const spare_links = 5
+const idle_notes_each = 2
+
+pub fn new_puzzle(number: BookNumber) -> Puzzle {
+  var rng = random.new(number)
+  rankings = all_rankings()
+  loop {
+    truth = Answer { turns: pick(edit rng, rankings), stops: pick(edit rng, rankings) }
+    summer = propose(edit rng, truth) else continue
+    if not has_variety(summer.book()) { continue }
+    if Puzzle.of(summer) is some(found) { return found }
+  }
+}
+
+fn pick<T: Copy>(edit rng: Rng, items: [T]) -> T { items[rng.below(items.size)] }
+
+type Draft { summer: History, quiet_reader: Reader }
+
+// Returns none if the marks didn't fit.
+fn propose(edit rng: Rng, truth: Answer) -> History? {
+  var bookmarks: BookmarkPages = [1; reader_count]
+  for place in 0..reader_count {
+    bookmarks[place] =
+      (place + 1) * bookmark_spacing + rng.between(-bookmark_jitter, bookmark_jitter)
+  }
+
+  quiet_reader = truth.stops.reader_at(1 + rng.below(reader_count - 1))
+  var draft = Draft { summer: History.new(truth, bookmarks), quiet_reader }
+  is_whole = draft.add_spills(edit rng) and draft.add_links(edit rng) and draft.add_notes(edit rng)
+  if is_whole { draft.summer } else { none }
+}
+
+// The last bookmark that a reader's marks go up to. It's their own, unless they're the quiet one.
+fn Draft.last_marked_place(self, reader: Reader) -> Place {
+  @summer.truth.stops.place_of(reader) - if reader == @quiet_reader { 1 } else { 0 }
+}
+
+fn Draft.page_limit(self, reader: Reader) -> PageNumber {
+  @summer.bookmarks[@last_marked_place(reader)]
+}
+
+// Half of the readers spill coffee near a bookmark, and the others get the book splashed.
+fn Draft.add_spills(edit self, edit rng: Rng) -> Bool {
+  for index, spiller in rng.sample(Reader.all, reader_count) {
+    liquid: Liquid = if index < reader_count / 2 { :coffee } else { :seawater }
+    reach = if liquid is :coffee { rng.between(5, 7) } else { rng.between(3, 4) }
+    var sources = if liquid is :coffee {
+      @pages_near_bookmarks()
+    } else {
+      pages(6, book.page_count)
+    }
+
+    sources.retain(source => source <= @page_limit(spiller))
+    rng.shuffle(edit sources)
+    if not @spill_at_first(sources, Stain { liquid, source: 1, reach, spiller }) { return false }
+  }
+
+  true
+}
+
+fn Draft.pages_near_bookmarks(self) -> List<PageNumber> {
+  @summer.bookmarks.flat_map(page => pages(page - 4, page - 2) + pages(page + 2, page + 4))
+}
+
+fn Draft.spill_at_first(edit self, sources: [PageNumber], stain: Stain) -> Bool {
+  for source in sources {
+    if @summer.spill(Stain { ..stain, source }) { return true }
+  }
+
+  false
+}
+
+// Leaves evidence of who came first, for all but one pair of neighbors and for some other pairs.
+fn Draft.add_links(edit self, edit rng: Rng) -> Bool {
+  var neighbors = List<(Place, Place)>(), others = List<(Place, Place)>()
+  for later in 0..reader_count {
+    for earlier in 0..later {
+      if later == earlier + 1 {
+        neighbors.push((earlier, later))
+      } else {
+        others.push((earlier, later))
+      }
+    }
+  }
+
+  turns = @summer.truth.turns
+  for (earlier, later) in rng.sample(neighbors, neighbors.size - 1)
+      + rng.sample(others, spare_links) {
+    if not @link(edit rng, turns.reader_at(earlier), turns.reader_at(later)) { return false }
+  }
+
+  true
+}
+
+fn Draft.link(edit self, edit rng: Rng, earlier: Reader, later: Reader) -> Bool {
+  is_in_stain = match rng.below(3) {
+    0 => @write_in_stain(edit rng, earlier, later)
+    1 => @write_in_stain(edit rng, later, earlier)
+    else => false
+  }
+
+  if is_in_stain { return true }
+
+  shared = @empty_pages(1, min(@page_limit(earlier), @page_limit(later)))
+  page = rng.choice(shared) else return false
+  @summer.write(earlier, page) and @summer.write(later, page)
+}
+
+fn Draft.write_in_stain(edit self, edit rng: Rng, writer: Reader, spiller: Reader) -> Bool {
+  stained = pages(1, @page_limit(writer)).filter(page => {
+    @summer.stain_on(page)?.spiller == spiller and @summer.room_on(page) > 0
+  })
+
+  page = rng.choice(stained) else return false
+  @summer.write(writer, page)
+}
+
+// Each reader writes once in the last stretch that they mark, and idly wherever they please.
+fn Draft.add_notes(edit self, edit rng: Rng) -> Bool {
+  for reader in Reader.all {
+    place = @last_marked_place(reader)
+    last_stretch = if place == 0 { 1 } else { @summer.bookmarks[place - 1] + 1 }
+    if not @write_alone(edit rng, reader, last_stretch) { return false }
+    for _ in 0..idle_notes_each {
+      if not @write_alone(edit rng, reader, 1) { return false }
+    }
+  }
+
+  true
+}
+
+fn Draft.write_alone(edit self, edit rng: Rng, writer: Reader, first: PageNumber) -> Bool {
+  page = rng.choice(@empty_pages(first, @page_limit(writer))) else return false
+  @summer.write(writer, page)
+}
+
+// Returns the dry pages with nothing in their margins.
+fn Draft.empty_pages(self, first: PageNumber, last: PageNumber) -> List<PageNumber> {
+  pages(first, last).filter(page => @summer.room_on(page) == 2)
+}
+
+fn pages(first: PageNumber, last: PageNumber) -> List<PageNumber> {
+  var numbers = List<PageNumber>()
+  for number in first..=last { numbers.push(number) }
+  numbers
+}
+
+fn has_variety(returned: Book) -> Bool {
+  returned.pages.any(page => page.notes.size > 1)
+    and returned.pages.any(page => page.bookmark?.is_stained == true)
+    and Liquid.all.all(liquid => returned.pages.any(page => {
+      page.stain?.liquid == liquid and page.notes.any(note => note.is_soaked)
+    }))
+}

@@ -1,0 +1,35 @@
+import ./objection
+
+test "the same number gives the same book, and the next gives another" {
+  expect new_puzzle(7).book == new_puzzle(7).book and new_puzzle(7).book != new_puzzle(8).book
+}
+
+test "the largest number gives a book" { expect has_variety(new_puzzle(Int.max_value()).book) }
+
+test "anyone may come first or last, and anyone may give up first" {
+  truths = pages(1, 40).map(number => new_puzzle(number).truth)
+  expect Set.of(truths.map(truth => truth.turns.reader_at(0))).size == 6
+  expect Set.of(truths.map(truth => truth.turns.reader_at(5))).size == 6
+  expect Set.of(truths.map(truth => truth.stops.reader_at(0))).size == 6
+}
+
+test "the bookmarks are needed, both for the order and for the stops" {
+  made = new_puzzle(each(1..=12))
+  var plain = copy made.book
+  for edit page in plain.pages { page.bookmark = none }
+  allowed = all_rankings().count(turns => allows(plain, Answer { ..made.truth, turns }))
+  expect allowed > 1
+  expect all_rankings().count(stops => allows(plain, Answer { ..made.truth, stops })) == 2
+}
+
+fn allows(returned: Book, guess: Answer) -> Bool {
+  returned.pages.all(page => objection.to_answer(page, guess, returned.bookmarks) is none)
+}
+
+test "no page has a note that's beyond its writer's bookmark" {
+  made = new_puzzle(each(1..=12))
+  for reader in Reader.all {
+    stop = made.book.bookmarks[made.truth.stops.place_of(reader)]
+    expect made.book.pages[stop..].all(page => page.notes.all(note => note.writer != reader))
+  }
+}
