@@ -1,4 +1,3 @@
-import ./book { Stain }
 import ./samples { answer_of, sample_history, true_stops, true_turns, unmarked_history }
 
 fn sample_puzzle() -> Puzzle {

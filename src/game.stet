@@ -1,0 +1,30 @@
+// Where the player is, and what she can do.
+import ./book { PageNumber, page_count }
+import ./invent { BookNumber }
+import ./page_art
+import ./volume { Volume }
+
+const max_scroll = (page_count - 1) * page_art.height
+
+pub type Game {
+  pub readonly volume: Frozen<Volume>,
+  // The pages form one long strip, and this many rows of it are above the reading position.
+  pub readonly scroll: Size = 0,
+}
+  claim @scroll <= max_scroll
+
+pub fn Game.new(number: BookNumber) -> Game { Game { volume: Frozen.of(Volume.new(number)) } }
+
+// The page that's most in view.
+pub fn Game.page_number(self) -> PageNumber {
+  (@scroll + page_art.height / 2) / page_art.height + 1
+}
+
+pub fn Game.scroll_by(edit self, rows: Int) { @scroll = (@scroll + rows).clamp(0, max_scroll) }
+
+pub fn Game.open_at(edit self, number: PageNumber) { @scroll = (number - 1) * page_art.height }
+
+// Stops at the covers.
+pub fn Game.turn_pages(edit self, count: Int) {
+  @open_at((@page_number() + count).clamp(1, page_count))
+}

@@ -1,0 +1,48 @@
+// Draws one page.
+import shading { noise, srgb, vec2 }
+import ./book { PageNumber }
+import ./sheet { Pen, Sheet }
+import ./volume { Volume }
+import ./novel
+
+pub const width = 58
+
+// The first row is the gap above the page.
+pub const height = 22
+
+const print_left = 2
+const print_top = 4
+const foxing = srgb(0xdcc9a0)
+
+pub fn draw(borrowed: Volume, number: PageNumber) -> Sheet {
+  var art = Sheet.new(width, height)
+  art.paste(0, 1, old_paper(number))
+  add_print(edit art, borrowed, number)
+  art
+}
+
+fn old_paper(number: PageNumber) -> Sheet {
+  var paper = Sheet.new(width, height - 1)
+  paper.touch_all((x, y, edit cell) => {
+    mottle = noise(vec2(F32(x) / 9.0, F32(y + number * height) / 4.0))
+    gutter: F32 = if x == 0 { 0.6 } else if x == 1 { 0.25 } else { 0.0 }
+    cell.paper = sheet.cream.mix(foxing, 0.18 * mottle + gutter)
+  })
+
+  paper
+}
+
+fn add_print(edit art: Sheet, borrowed: Volume, number: PageNumber) {
+  middle = print_left + novel.line_width / 2
+  faint = Pen { color: sheet.faint_print }
+  art.write_centered(middle, 2, borrowed.novel.title.upper_ascii(), faint)
+  art.write_centered(middle, height - 1, "· {number} ·", faint)
+  for row, line in borrowed.novel.lines_on(number) {
+    pen = Pen { color: sheet.print, is_bold: line.is_heading }
+    if line.is_heading {
+      art.write_centered(middle, print_top + row, line.text, pen)
+    } else {
+      art.write(print_left, print_top + row, line.text, pen)
+    }
+  }
+}

@@ -1,0 +1,34 @@
+// Plays the game with no terminal.
+import extra/term_ui as ui
+import extra/tui { Frame }
+import ./game { Game }
+import ./view
+
+pub const up = "\x1b[A"
+pub const down = "\x1b[B"
+pub const right = "\x1b[C"
+pub const left = "\x1b[D"
+pub const home = "\x1b[H"
+pub const end = "\x1b[F"
+pub const page_down = "\x1b[6~"
+
+pub data Player { state: Game, session: ui.Session }
+
+pub fn Player.new(book: Int = 1, size: (Int, Int) = (80, 24)) -> Player {
+  Player { state: Game.new(book), session: ui.Session.new(size) }
+}
+
+pub fn Player.frame(edit self) -> Frame {
+  @session.render((edit provider) => with ui.View = edit provider { view.show(edit @state) })
+}
+
+// Returns the text on the screen after these keys.
+pub fn Player.press(edit self, keys: Str) -> Text {
+  @session.send_keys(keys)
+  @frame().text()
+}
+
+pub fn screen_after(keys: Str) -> Text {
+  var player = Player.new()
+  player.press(keys)
+}
