@@ -28,3 +28,18 @@ pub fn Game.open_at(edit self, number: PageNumber) { @scroll = (number - 1) * pa
 pub fn Game.turn_pages(edit self, count: Int) {
   @open_at((@page_number() + count).clamp(1, page_count))
 }
+
+// Goes on to the next page that has a note or a bookmark, if there is one.
+pub fn Game.next_mark(edit self) {
+  after = @volume.puzzle.book.pages[@page_number()..]
+  if after.first_where(page => page.has_note_or_bookmark()) is some(found) {
+    @open_at(found.number)
+  }
+}
+
+pub fn Game.previous_mark(edit self) {
+  before = @volume.puzzle.book.pages[..@page_number() - 1]
+  if before.last_where(page => page.has_note_or_bookmark()) is some(found) {
+    @open_at(found.number)
+  }
+}

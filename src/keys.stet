@@ -3,7 +3,7 @@ import extra/tui { Key }
 import ./book
 import ./game { Game }
 
-pub const help = "←→ turn  ↑↓ scroll  q quit"
+pub const help = "←→ turn  ↑↓ scroll  n/p next/previous mark  q quit"
 
 const scroll_step = 2
 const leaf_step = 10
@@ -18,6 +18,8 @@ pub fn press(edit state: Game, key: Key) {
     :page_down => state.turn_pages(leaf_step)
     :home => state.open_at(1)
     :end => state.open_at(book.page_count)
+    :char('n') => state.next_mark()
+    :char('p') => state.previous_mark()
     else => {}
   }
 }

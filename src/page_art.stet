@@ -1,6 +1,7 @@
 // Draws one page.
 import shading { noise, srgb, vec2 }
-import ./book { PageNumber }
+import ./book { Page, PageNumber }
+import ./note_art { Handwriting }
 import ./sheet { Pen, Sheet }
 import ./volume { Volume }
 import ./novel
@@ -18,7 +19,22 @@ pub fn draw(borrowed: Volume, number: PageNumber) -> Sheet {
   var art = Sheet.new(width, height)
   art.paste(0, 1, old_paper(number))
   add_print(edit art, borrowed, number)
+  add_notes(edit art, borrowed, borrowed.puzzle.book.page(number))
   art
+}
+
+// The row that a page's marks are centered on.
+fn middle_row(page: Page) -> Int { 8 + page.number * 7 % 5 }
+
+fn add_notes(edit art: Sheet, borrowed: Volume, page: Page) {
+  notes = page.notes.map(note => {
+    Handwriting { writer: note.writer, words: borrowed.wordings[(page.number, note.writer)] }
+  })
+
+  if notes.first() is some(first) { note_art.draw_first(edit art, first, middle_row(page)) }
+  if notes is [earlier, later] {
+    note_art.draw_bent(edit art, later, earlier, middle_row(page))
+  }
 }
 
 fn old_paper(number: PageNumber) -> Sheet {

@@ -23,3 +23,15 @@ test "a small window says what it needs" {
   var small = Player.new(size: each((79, 24), (80, 23), (30, 1)))
   expect small.press("").contains("80x24")
 }
+
+test "n and p visit every page that has a note or a bookmark" {
+  var she = Player.new()
+  marked = she.state.volume.puzzle.book.pages[1..].filter(page => page.has_note_or_bookmark())
+  for page in marked {
+    shown = she.press("n")
+    expect shown.contains("· {page.number} ·")
+    expect page.notes.all(note => shown.contains("—{note.writer.title}"))
+  }
+
+  expect she.press("np").contains("· {marked[marked.size - 2].number} ·")
+}
