@@ -3,6 +3,7 @@ import extra/tui
 import ./answer { Reader }
 import ./novel { wrap }
 import ./sheet { Pen, Sheet }
+import ./stain_art { Blot }
 import ./voices
 
 const margin_left = 34
@@ -11,6 +12,7 @@ const margin_width = 23
 // The first note on a page keeps to the outer edge, and a later one has to get around it.
 const note_width = 13
 const note_left = margin_left + margin_width - note_width
+pub const middle_column = note_left + note_width / 2
 const bend_left = note_left - 2
 const squeezed_width = bend_left - margin_left
 
@@ -18,7 +20,9 @@ pub data Handwriting { writer: Reader, words: Text }
 
 fn Handwriting.signature(self) -> Text { "—{@writer.title}" }
 
-fn Handwriting.pen(self) -> Pen { Pen { color: voices.of(@writer).ink, is_italic: true } }
+fn Handwriting.pen(self) -> Pen {
+  Pen { color: voices.of(@writer).ink, is_bold: true, is_italic: true }
+}
 
 fn Handwriting.lines(self) -> List<Text> {
   wrap(@words, note_width) + [@signature().pad_start(note_width - 2)]
@@ -29,6 +33,19 @@ fn Handwriting.top(self, middle_row: Int) -> Int { middle_row - @lines().size / 
 pub fn draw_first(edit art: Sheet, note: Handwriting, middle_row: Int) {
   for row, line in note.lines() {
     art.write(note_left, note.top(middle_row) + row, line, note.pen())
+  }
+}
+
+// Draws a note that the spill fell on. Its signature can still be read.
+pub fn draw_soaked(edit art: Sheet, note: Handwriting, blot: Blot) {
+  draw_first(edit art, note, blot.row)
+  lines = note.lines()
+  for row, line in lines {
+    // The ink runs a cell past each end, so that even a line of one word shows it without color.
+    for column in line.skip(0, " ") - 1..=line.char_count() {
+      is_signature = row == lines.size - 1
+      blot.soak_ink(edit art, note_left + column, note.top(blot.row) + row, is_signature)
+    }
   }
 }
 

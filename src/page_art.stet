@@ -3,6 +3,7 @@ import shading { noise, srgb, vec2 }
 import ./book { Page, PageNumber }
 import ./note_art { Handwriting }
 import ./sheet { Pen, Sheet }
+import ./stain_art { Blot }
 import ./volume { Volume }
 import ./novel
 
@@ -16,29 +17,51 @@ const print_top = 4
 const foxing = srgb(0xdcc9a0)
 
 pub fn draw(borrowed: Volume, number: PageNumber) -> Sheet {
-  var art = Sheet.new(width, height)
-  art.paste(0, 1, old_paper(number))
+  page = borrowed.puzzle.book.page(number)
+  var art = old_paper(number)
   add_print(edit art, borrowed, number)
-  add_notes(edit art, borrowed, borrowed.puzzle.book.page(number))
+  if blot_on(page) is some(blot) { blot.soak_paper(edit art) }
+  add_notes(edit art, borrowed, page)
+  art.paste(0, 0, Sheet.new(width, 1))
+  if page.bookmark is some(bookmark) {
+    coffee = if bookmark.is_stained { blot_on(page) } else { none }
+    borrowed.keepsakes[bookmark.place].draw(
+      edit art,
+      bookmark.place + 1,
+      note_art.middle_column,
+      coffee,
+    )
+  }
+
   art
 }
 
-// The row that a page's marks are centered on.
-fn middle_row(page: Page) -> Int { 8 + page.number * 7 % 5 }
+// The row that a page's marks are centered on. A stain keeps to one row through all of its pages.
+pub fn middle_row(page: Page) -> Int { 7 + (page.stain?.source else page.number) * 5 % 7 }
+
+fn blot_on(page: Page) -> Blot? {
+  stain = try page.stain
+  Blot { stain, page: page.number, column: note_art.middle_column, row: middle_row(page) }
+}
 
 fn add_notes(edit art: Sheet, borrowed: Volume, page: Page) {
-  notes = page.notes.map(note => {
-    Handwriting { writer: note.writer, words: borrowed.wordings[(page.number, note.writer)] }
+  notes = page.notes.map(note => Handwriting {
+    writer: note.writer,
+    words: borrowed.wordings[(page.number, note.writer)],
   })
 
-  if notes.first() is some(first) { note_art.draw_first(edit art, first, middle_row(page)) }
-  if notes is [earlier, later] {
-    note_art.draw_bent(edit art, later, earlier, middle_row(page))
+  first = notes.first() else return
+  if page.notes[0].is_soaked and blot_on(page) is some(blot) {
+    note_art.draw_soaked(edit art, first, blot)
+  } else {
+    note_art.draw_first(edit art, first, middle_row(page))
   }
+
+  if notes.get(1) is some(later) { note_art.draw_bent(edit art, later, first, middle_row(page)) }
 }
 
 fn old_paper(number: PageNumber) -> Sheet {
-  var paper = Sheet.new(width, height - 1)
+  var paper = Sheet.new(width, height)
   paper.touch_all((x, y, edit cell) => {
     mottle = noise(vec2(F32(x) / 9.0, F32(y + number * height) / 4.0))
     gutter: F32 = if x == 0 { 0.6 } else if x == 1 { 0.25 } else { 0.0 }

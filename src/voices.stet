@@ -16,7 +16,7 @@ pub fn of(reader: Reader) -> read Voice { voices[Int(reader)] }
 const voices = [teacher, skipper, romantic, sleuth, child, novelist]
 
 const teacher = Voice {
-  ink: srgb(0xc01a1a),
+  ink: srgb(0xb5121f),
   remarks: [
     "Whom, not who. See me.",
     "That comma is doing no work at all.",
@@ -85,7 +85,7 @@ const romantic = Voice {
 }
 
 const sleuth = Voice {
-  ink: srgb(0x0b7032),
+  ink: srgb(0x08622b),
   remarks: [
     "The aunt did it. Calling it now.",
     "Note the teapot. It will matter.",
@@ -108,7 +108,7 @@ const sleuth = Voice {
 }
 
 const child = Voice {
-  ink: srgb(0xc25400),
+  ink: srgb(0xa34700),
   remarks: [
     "I am 9 and I can tell he is lying.",
     "This would be better with a shark.",

@@ -3,6 +3,7 @@ import random { Rng }
 import ./answer { Reader }
 import ./book { Book, PageNumber }
 import ./invent { BookNumber }
+import ./keepsake { Keepsake }
 import ./novel { Novel }
 import ./puzzle { Puzzle }
 import ./voices
@@ -12,6 +13,7 @@ pub data Volume {
   puzzle: Puzzle,
   novel: Novel,
   wordings: Map<(PageNumber, Reader), Text>,
+  keepsakes: List<Keepsake>,  // one for each bookmark
 }
 
 pub fn Volume.new(number: BookNumber) -> Volume {
@@ -20,7 +22,8 @@ pub fn Volume.new(number: BookNumber) -> Volume {
   // The details have a generator of their own, so that they give nothing away.
   var rng = random.stream(number, 1)
   wordings = choose_wordings(edit rng, found.book)
-  Volume { number, puzzle: found, novel: Novel.new(rng), wordings }
+  keepsakes = rng.sample(Keepsake.all, found.book.bookmarks.size)
+  Volume { number, puzzle: found, novel: Novel.new(rng), wordings, keepsakes }
 }
 
 // Nobody says the same thing twice.
