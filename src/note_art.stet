@@ -31,9 +31,7 @@ fn Handwriting.lines(self) -> List<Text> {
 fn Handwriting.top(self, middle_row: Int) -> Int { middle_row - @lines().size / 2 }
 
 pub fn draw_first(edit art: Sheet, note: Handwriting, middle_row: Int) {
-  for row, line in note.lines() {
-    art.write(note_left, note.top(middle_row) + row, line, note.pen())
-  }
+  art.write_lines(note_left, note.top(middle_row), note.lines(), note.pen())
 }
 
 // Draws a note that the spill fell on. Its signature can still be read.

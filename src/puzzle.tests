@@ -1,7 +1,5 @@
-import ./samples { answer_of, sample_history, true_stops, true_turns, unmarked_history }
-
-fn sample_puzzle() -> Puzzle {
-  Puzzle.of(sample_history()) else panic("the sample has one answer")
+import ./samples {
+  answer_of, sample_history, sample_puzzle, true_stops, true_turns, unmarked_history,
 }
 
 test "a book with too few marks isn't a puzzle" { expect Puzzle.of(unmarked_history()) is none }

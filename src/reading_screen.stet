@@ -1,11 +1,24 @@
 // The open book.
 import ./book { page_count }
+import ./captions
 import ./game { Game }
+import ./novel { wrap }
 import ./page_art
-import ./sheet { Sheet }
+import ./sheet { Pen, Sheet }
+
+const side_left = page_art.width + 2
+const side_width = 19
 
 pub fn draw(edit screen: Sheet, state: Game) {
   screen.paste(0, 1, visible_pages(state, screen.height - 2))
+  add_caption(edit screen, state, 13)
+}
+
+fn add_caption(edit screen: Sheet, state: Game, top: Int) {
+  number = state.page_number()
+  screen.write(side_left, top, "PAGE {number} OF {page_count}", Pen { color: sheet.dim_chalk })
+  caption = captions.describe(state.volume, number) else "Only the story."
+  screen.write_lines(side_left, top + 1, wrap(caption, side_width), Pen { color: sheet.chalk })
 }
 
 // On a tall terminal, the reading position is in the middle.

@@ -2,6 +2,9 @@
 import ./answer { Answer, Ranking, Reader }
 import ./book { Stain }
 import ./history { History }
+import ./keepsake { Keepsake }
+import ./puzzle { Puzzle }
+import ./volume { Volume }
 
 // Takes the readers' initials, from the first place to the last.
 pub fn ranking(initials: Str) -> Ranking {
@@ -42,4 +45,11 @@ pub fn sample_history() -> History {
   ]
   for (writer, page) in notes { expect summer.write(writer, page) }
   summer
+}
+
+pub fn sample_puzzle() -> Puzzle { Puzzle.of(sample_history()) else panic("it has one answer") }
+
+// It has no wordings of its own, so its pages can't be drawn.
+pub fn sample_volume() -> Volume {
+  Volume { ..Volume.new(1), puzzle: sample_puzzle(), keepsakes: Keepsake.all }
 }

@@ -34,6 +34,10 @@ pub fn Sheet.write(edit self, x: Int, y: Int, text: Str, pen: Pen) {
   }
 }
 
+pub fn Sheet.write_lines(edit self, x: Int, y: Int, lines: [Text], pen: Pen) {
+  for row, line in lines { @write(x, y + row, line, pen) }
+}
+
 pub fn Sheet.write_centered(edit self, middle: Int, y: Int, text: Str, pen: Pen) {
   @write(middle - text.char_count() / 2, y, text, pen)
 }

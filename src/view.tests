@@ -13,6 +13,10 @@ test "scrolling runs from one page into the next" {
   expect screen_after(down.repeat(11)) == screen_after(right)
 }
 
+test "the page in view is described beside it" {
+  expect screen_after(right.repeat(3)).contains("Dev wrote a note.")
+}
+
 test "a tall window shows the pages on either side" {
   var tall = Player.new(size: (120, 70))
   shown = tall.press(right)
