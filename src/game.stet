@@ -6,14 +6,19 @@ import ./volume { Volume }
 
 const max_scroll = (page_count - 1) * page_art.height
 
+pub type Screen = reading | edge
+
 pub type Game {
   pub readonly volume: Frozen<Volume>,
+  pub readonly screen: Screen = :reading,
   // The pages form one long strip, and this many rows of it are above the reading position.
   pub readonly scroll: Size = 0,
 }
   claim @scroll <= max_scroll
 
 pub fn Game.new(number: BookNumber) -> Game { Game { volume: Frozen.of(Volume.new(number)) } }
+
+pub fn Game.show(edit self, screen: Screen) { @screen = screen }
 
 // The page that's most in view.
 pub fn Game.page_number(self) -> PageNumber {

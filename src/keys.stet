@@ -1,19 +1,51 @@
 // What each key does.
 import extra/tui { Key }
 import ./book
-import ./game { Game }
+import ./game { Game, Screen }
 
-pub const help = "←→ turn  ↑↓ scroll  n/p next/previous mark  q quit"
+pub table help(screen: Screen) -> Str {
+  :reading => "←→ turn  ↑↓ scroll  n/p next/previous mark  z zoom out  q quit"
+  :edge    => "←→ move  n/p next/previous mark  z open here  q quit"
+}
 
 const scroll_step = 2
 const leaf_step = 10
 
+// About one column of the edge.
+const edge_step = 3
+
 pub fn press(edit state: Game, key: Key) {
+  match state.screen {
+    :reading => press_while_reading(edit state, key)
+    :edge => press_at_edge(edit state, key)
+  }
+}
+
+fn press_while_reading(edit state: Game, key: Key) {
   match key {
     :up => state.scroll_by(-scroll_step)
     :down => state.scroll_by(scroll_step)
     :left => state.turn_pages(-1)
     :right | :char(' ') => state.turn_pages(1)
+    :char('z') => state.show(:edge)
+    else => leaf_through(edit state, key)
+  }
+}
+
+fn press_at_edge(edit state: Game, key: Key) {
+  match key {
+    :up => state.turn_pages(-1)
+    :down => state.turn_pages(1)
+    :left => state.turn_pages(-edge_step)
+    :right => state.turn_pages(edge_step)
+    :char('z') | :enter | :escape => state.show(:reading)
+    else => leaf_through(edit state, key)
+  }
+}
+
+// These keys work whether the book is open or closed.
+fn leaf_through(edit state: Game, key: Key) {
+  match key {
     :page_up => state.turn_pages(-leaf_step)
     :page_down => state.turn_pages(leaf_step)
     :home => state.open_at(1)

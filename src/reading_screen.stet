@@ -1,6 +1,7 @@
 // The open book.
 import ./book { page_count }
 import ./captions
+import ./edge_art
 import ./game { Game }
 import ./novel { wrap }
 import ./page_art
@@ -10,6 +11,9 @@ const side_left = page_art.width + 2
 const side_width = 19
 
 pub fn draw(edit screen: Sheet, state: Game) {
+  borrowed = state.volume
+  strip = edge_art.draw_strip(borrowed.puzzle.book.pages, borrowed.keepsakes, state.page_number())
+  screen.paste(0, 0, strip)
   screen.paste(0, 1, visible_pages(state, screen.height - 2))
   add_caption(edit screen, state, 13)
 }

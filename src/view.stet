@@ -1,6 +1,7 @@
 // Joins the game to the terminal.
 import extra/term_ui as ui
 import extra/tui { Event, Frame, Style }
+import ./edge_screen
 import ./game { Game }
 import ./keys
 import ./reading_screen
@@ -35,8 +36,12 @@ fn draw(edit frame: Frame, state: Game) {
   }
 
   var screen = Sheet.new(columns, frame.rows), whole = Sheet.new(frame.columns, frame.rows)
-  reading_screen.draw(edit screen, state)
-  screen.write(1, screen.height - 1, keys.help, Pen { color: sheet.dim_chalk })
+  match state.screen {
+    :reading => reading_screen.draw(edit screen, state)
+    :edge => edge_screen.draw(edit screen, state)
+  }
+
+  screen.write(1, screen.height - 1, keys.help(state.screen), Pen { color: sheet.dim_chalk })
   whole.paste((frame.columns - columns) / 2, 0, screen)
   whole.show(edit frame)
 }
