@@ -36,13 +36,15 @@ pub fn draw_first(edit art: Sheet, note: Handwriting, middle_row: Int) {
 
 // Draws a note that the spill fell on. Its signature can still be read.
 pub fn draw_soaked(edit art: Sheet, note: Handwriting, blot: Blot) {
-  draw_first(edit art, note, blot.row)
   lines = note.lines()
   for row, line in lines {
+    y = note.top(blot.row) + row
+    is_signature = row == lines.size - 1
+
     // The ink runs a cell past each end, so that even a line of one word shows it without color.
+    art.write(note_left - 1, y, " {line} ", note.pen())
     for column in line.skip(0, " ") - 1..=line.char_count() {
-      is_signature = row == lines.size - 1
-      blot.soak_ink(edit art, note_left + column, note.top(blot.row) + row, is_signature)
+      blot.soak_ink(edit art, note_left + column, y, is_signature)
     }
   }
 }
