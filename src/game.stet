@@ -1,16 +1,18 @@
 // Where the player is, and what she can do.
 import ./book { PageNumber, page_count }
+import ./card { Card }
 import ./invent { BookNumber }
 import ./page_art
 import ./volume { Volume }
 
 const max_scroll = (page_count - 1) * page_art.height
 
-pub type Screen = reading | edge
+pub type Screen = reading | edge | card
 
 pub type Game {
   pub readonly volume: Frozen<Volume>,
   pub readonly screen: Screen = :reading,
+  pub card: Card = Card.new(),
   // The pages form one long strip, and this many rows of it are above the reading position.
   pub readonly scroll: Size = 0,
 }

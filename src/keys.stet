@@ -1,11 +1,13 @@
 // What each key does.
 import extra/tui { Key }
+import ./answer { Reader }
 import ./book
 import ./game { Game, Screen }
 
 pub table help(screen: Screen) -> Str {
-  :reading => "←→ turn  ↑↓ scroll  n/p next/previous mark  z zoom out  q quit"
-  :edge    => "←→ move  n/p next/previous mark  z open here  q quit"
+  :reading => "←→ turn  ↑↓ scroll  n/p next/previous mark  z zoom out  Tab card  q quit"
+  :edge    => "←→ move  n/p next/previous mark  z open here  Tab card  q quit"
+  :card    => "↑↓ row  a-f borrower  1-6 bookmark  x erase  Tab book  q quit"
 }
 
 const scroll_step = 2
@@ -18,6 +20,7 @@ pub fn press(edit state: Game, key: Key) {
   match state.screen {
     :reading => press_while_reading(edit state, key)
     :edge => press_at_edge(edit state, key)
+    :card => press_on_card(edit state, key)
   }
 }
 
@@ -52,6 +55,21 @@ fn leaf_through(edit state: Game, key: Key) {
     :end => state.open_at(book.page_count)
     :char('n') => state.next_mark()
     :char('p') => state.previous_mark()
+    :tab => state.show(:card)
+    else => {}
+  }
+}
+
+fn press_on_card(edit state: Game, key: Key) {
+  match key {
+    :up => state.card.move_pencil(-1)
+    :down => state.card.move_pencil(1)
+    :char(initial) if initial is 'a'..='f' | 'A'..='F' => {
+      state.card.enter_reader(Reader.all[Int(initial.lower_ascii()) - Int('a')])
+    }
+    :char(digit) if digit is '1'..='6' => state.card.enter_bookmark(Int(digit) - Int('1'))
+    :char('x') | :backspace | :delete => state.card.erase_bookmark()
+    :tab | :escape => state.show(:reading)
     else => {}
   }
 }

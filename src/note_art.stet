@@ -20,9 +20,7 @@ pub data Handwriting { writer: Reader, words: Text }
 
 fn Handwriting.signature(self) -> Text { "—{@writer.title}" }
 
-fn Handwriting.pen(self) -> Pen {
-  Pen { color: voices.of(@writer).ink, is_bold: true, is_italic: true }
-}
+fn Handwriting.pen(self) -> Pen { voices.pen_of(@writer) }
 
 fn Handwriting.lines(self) -> List<Text> {
   wrap(@words, note_width) + [@signature().pad_start(note_width - 2)]

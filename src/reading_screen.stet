@@ -1,6 +1,7 @@
 // The open book.
 import ./book { page_count }
 import ./captions
+import ./card_screen
 import ./edge_art
 import ./game { Game }
 import ./novel { wrap }
@@ -15,7 +16,8 @@ pub fn draw(edit screen: Sheet, state: Game) {
   strip = edge_art.draw_strip(borrowed.puzzle.book.pages, borrowed.keepsakes, state.page_number())
   screen.paste(0, 0, strip)
   screen.paste(0, 1, visible_pages(state, screen.height - 2))
-  add_caption(edit screen, state, 13)
+  screen.paste(side_left, 2, card_screen.draw_small(state.card, borrowed, side_width))
+  add_caption(edit screen, state, 12)
 }
 
 fn add_caption(edit screen: Sheet, state: Game, top: Int) {

@@ -1,6 +1,7 @@
 // Joins the game to the terminal.
 import extra/term_ui as ui
 import extra/tui { Event, Frame, Style }
+import ./card_screen
 import ./edge_screen
 import ./game { Game }
 import ./keys
@@ -38,6 +39,7 @@ fn draw(edit frame: Frame, state: Game) {
   var screen = Sheet.new(columns, frame.rows), whole = Sheet.new(frame.columns, frame.rows)
   match state.screen {
     :reading => reading_screen.draw(edit screen, state)
+    :card => card_screen.draw(edit screen, state)
     :edge => edge_screen.draw(edit screen, state)
   }
 

@@ -59,3 +59,10 @@ test "the edge shows every bookmark, and every stain where it landed" {
 test "zooming in opens the book where the pointer was" {
   expect screen_after("z" + right + right + down + "z") == screen_after(right.repeat(7))
 }
+
+test "what she puts on the card stays beside the page" {
+  var she = Player.new()
+  expect she.press("\tF" + up + "3").contains("1st  Fitz        [3] p. 98")
+  expect she.press("\t").contains("1st Fitz  p. 98")
+  expect she.press("\t" + up + "x\t").contains("1st Fitz  p. ?")
+}

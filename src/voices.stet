@@ -2,6 +2,7 @@
 // it's dealt out at random.
 import shading { Rgb, srgb }
 import ./answer { Reader }
+import ./sheet { Pen }
 
 pub data Voice {
   ink: Rgb,
@@ -12,6 +13,10 @@ pub data Voice {
 }
 
 pub fn of(reader: Reader) -> read Voice { voices[Int(reader)] }
+
+pub fn pen_of(reader: Reader) -> Pen {
+  Pen { color: of(reader).ink, is_bold: true, is_italic: true }
+}
 
 const voices = [teacher, skipper, romantic, sleuth, child, novelist]
 
