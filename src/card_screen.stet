@@ -31,6 +31,13 @@ fn draw_large(filled: Card, borrowed: Volume) -> Sheet {
     art.write(20, 2 + row, stop, plain)
   }
 
+  is_full = filled.answer() is not none
+  art.write(
+    3,
+    8,
+    if is_full { "Press Enter to hand it in." } else { "Give everyone a bookmark, to hand it in." },
+    faint,
+  )
   for place in 0..reader_count {
     is_taken = filled.entries.any(entry => entry.bookmark == place)
     art.write(

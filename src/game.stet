@@ -3,16 +3,22 @@ import ./book { PageNumber, page_count }
 import ./card { Card }
 import ./invent { BookNumber }
 import ./page_art
+import ./rebuttal
 import ./volume { Volume }
 
 const max_scroll = (page_count - 1) * page_art.height
 
-pub type Screen = reading | edge | card
+pub type Screen = reading | edge | card | ending
+
+// Why her last answer was wrong. It's shown whenever its page is.
+pub data Rebuttal { page: PageNumber, text: Text }
 
 pub type Game {
   pub readonly volume: Frozen<Volume>,
   pub readonly screen: Screen = :reading,
   pub card: Card = Card.new(),
+  pub readonly attempts: Size = 0,
+  pub readonly rebuttal: Rebuttal? = none,
   // The pages form one long strip, and this many rows of it are above the reading position.
   pub readonly scroll: Size = 0,
 }
@@ -49,4 +55,33 @@ pub fn Game.previous_mark(edit self) {
   if before.last_where(page => page.has_note_or_bookmark()) is some(found) {
     @open_at(found.number)
   }
+}
+
+// Does nothing until the card is full.
+pub fn Game.hand_in(edit self) {
+  require @screen is :card
+  claim (@screen is :ending) == (old @card.answer() == @volume.puzzle.truth)
+
+  // A wrong answer leaves the book open at a page that it can't explain.
+  claim if old @card.answer() is some(guess) and guess != @volume.puzzle.truth {
+    @screen is :reading
+      and not book.explains(
+        guess,
+        @volume.puzzle.book.page(@page_number()),
+        @volume.puzzle.book.bookmarks,
+      )
+  }
+
+  guess = @card.answer() else return
+  @attempts += 1
+  found = @volume.puzzle.contradict(guess) else {
+    @rebuttal = none
+    @screen = :ending
+    return
+  }
+
+  text = rebuttal.explain(found.reason, guess, @volume.puzzle.book.bookmarks)
+  @rebuttal = Rebuttal { page: found.page, text }
+  @open_at(found.page)
+  @screen = :reading
 }

@@ -7,7 +7,8 @@ import ./game { Game, Screen }
 pub table help(screen: Screen) -> Str {
   :reading => "←→ turn  ↑↓ scroll  n/p next/previous mark  z zoom out  Tab card  q quit"
   :edge    => "←→ move  n/p next/previous mark  z open here  Tab card  q quit"
-  :card    => "↑↓ row  a-f borrower  1-6 bookmark  x erase  Tab book  q quit"
+  :card    => "↑↓ row  a-f borrower  1-6 bookmark  x erase  Enter hand in  Tab book  q quit"
+  :ending  => "Tab back to the book  q quit"
 }
 
 const scroll_step = 2
@@ -21,6 +22,7 @@ pub fn press(edit state: Game, key: Key) {
     :reading => press_while_reading(edit state, key)
     :edge => press_at_edge(edit state, key)
     :card => press_on_card(edit state, key)
+    :ending => if key is :tab | :escape { state.show(:reading) }
   }
 }
 
@@ -69,6 +71,7 @@ fn press_on_card(edit state: Game, key: Key) {
     }
     :char(digit) if digit is '1'..='6' => state.card.enter_bookmark(Int(digit) - Int('1'))
     :char('x') | :backspace | :delete => state.card.erase_bookmark()
+    :enter => state.hand_in()
     :tab | :escape => state.show(:reading)
     else => {}
   }

@@ -1,6 +1,7 @@
 // Plays the game with no terminal.
 import extra/term_ui as ui
 import extra/tui { Frame }
+import ./answer { Answer }
 import ./game { Game }
 import ./view
 
@@ -31,4 +32,12 @@ pub fn Player.press(edit self, keys: Str) -> Text {
 pub fn screen_after(keys: Str) -> Text {
   var player = Player.new()
   player.press(keys)
+}
+
+// The keys that fill in the card from its top row, and hand it in.
+pub fn keys_for(guess: Answer) -> Text {
+  readers = List.filled_by(6, turn => guess.turns.reader_at(turn))
+  initials = readers.map(reader => reader.name[..1]).join("")
+  bookmarks = readers.map(reader => "{guess.stops.place_of(reader) + 1}").join("")
+  "\t{initials}{bookmarks}\r"
 }

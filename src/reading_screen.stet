@@ -1,4 +1,5 @@
 // The open book.
+import shading { srgb }
 import ./book { page_count }
 import ./captions
 import ./card_screen
@@ -10,6 +11,7 @@ import ./sheet { Pen, Sheet }
 
 const side_left = page_art.width + 2
 const side_width = 19
+const stamp_red = srgb(0x9b1c24)
 
 pub fn draw(edit screen: Sheet, state: Game) {
   borrowed = state.volume
@@ -18,6 +20,17 @@ pub fn draw(edit screen: Sheet, state: Game) {
   screen.paste(0, 1, visible_pages(state, screen.height - 2))
   screen.paste(side_left, 2, card_screen.draw_small(state.card, borrowed, side_width))
   add_caption(edit screen, state, 12)
+  if state.rebuttal is some(shown) and shown.page == state.page_number() {
+    add_banner(edit screen, shown.text)
+  }
+}
+
+// It covers the foot of the page, where no marks are.
+fn add_banner(edit screen: Sheet, text: Str) {
+  lines = wrap("NOT SO. {text}", screen.width - 2)
+  var banner = Sheet.new(screen.width, lines.size, stamp_red)
+  banner.write_lines(1, 0, lines, Pen { color: sheet.cream, is_bold: true })
+  screen.paste(0, screen.height - 1 - banner.height, banner)
 }
 
 fn add_caption(edit screen: Sheet, state: Game, top: Int) {

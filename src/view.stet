@@ -3,6 +3,7 @@ import extra/term_ui as ui
 import extra/tui { Event, Frame, Style }
 import ./card_screen
 import ./edge_screen
+import ./ending_screen
 import ./game { Game }
 import ./keys
 import ./reading_screen
@@ -41,6 +42,7 @@ fn draw(edit frame: Frame, state: Game) {
     :reading => reading_screen.draw(edit screen, state)
     :card => card_screen.draw(edit screen, state)
     :edge => edge_screen.draw(edit screen, state)
+    :ending => ending_screen.draw(edit screen, state)
   }
 
   screen.write(1, screen.height - 1, keys.help(state.screen), Pen { color: sheet.dim_chalk })

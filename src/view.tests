@@ -1,5 +1,6 @@
+import ./answer { Answer }
 import ./edge_art
-import ./player { Player, down, end, home, left, page_down, right, screen_after, up }
+import ./player { Player, down, end, home, keys_for, left, page_down, right, screen_after, up }
 
 test "the arrows turn the pages, as far as the covers" {
   expect screen_after("").contains("CHAPTER 1")
@@ -65,4 +66,26 @@ test "what she puts on the card stays beside the page" {
   expect she.press("\tF" + up + "3").contains("1st  Fitz        [3] p. 98")
   expect she.press("\t").contains("1st Fitz  p. 98")
   expect she.press("\t" + up + "x\t").contains("1st Fitz  p. ?")
+}
+
+test "a card that isn't full can't be handed in" {
+  var she = Player.new()
+  expect she.press("\t12345\r").contains("Give everyone a bookmark") and she.state.attempts == 0
+}
+
+test "the right answer ends the game" {
+  var she = Player.new()
+  expect she.press(keys_for(she.state.volume.puzzle.truth)).contains("Solved at the first try")
+}
+
+test "a wrong answer opens the book at a page, with all of its marks in view" (guess: Answer) {
+  var she = Player.new()
+  truth = she.state.volume.puzzle.truth
+  if guess == truth { return }
+  shown = she.press(keys_for(guess))
+  page = she.state.volume.puzzle.book.page(she.state.page_number())
+  expect shown.contains("NOT SO.") and page.has_note_or_bookmark()
+  expect page.notes.all(note => shown.contains("—{note.writer.title}"))
+  expect not she.press(right).contains("NOT SO.")
+  expect she.press(keys_for(truth)).contains("Solved in 2 tries")
 }
