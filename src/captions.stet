@@ -2,6 +2,8 @@
 import ./book { Bookmark, Note, Page, PageNumber, Stain }
 import ./volume { Volume }
 
+pub const unmarked = "Only the story."
+
 // Returns none for a page with no marks.
 pub fn describe(borrowed: Volume, number: PageNumber) -> Text? {
   page = borrowed.puzzle.book.page(number)

@@ -1,8 +1,10 @@
 // The borrowers' card: large, to fill in, and small, to keep beside the page.
 import shading { srgb }
 import ./answer { Place, reader_count }
+import ./captions
 import ./card { Card }
 import ./game { Game }
+import ./notebook { Notebook }
 import ./sheet { Pen, Sheet }
 import ./voices
 import ./volume { Volume }
@@ -16,6 +18,32 @@ const ordinals = ["1st", "2nd", "3rd", "4th", "5th", "6th"]
 
 pub fn draw(edit screen: Sheet, state: Game) {
   screen.paste(1, 0, draw_large(state.card, state.volume))
+  add_notebook(edit screen, state.notebook, state.volume, 10)
+}
+
+fn add_notebook(edit screen: Sheet, jotted: Notebook, borrowed: Volume, top: Int) {
+  dim = Pen { color: sheet.dim_chalk }
+  leaves = if jotted.leaf_count() > 1 {
+    "  ← {jotted.leaf + 1} of {jotted.leaf_count()} →"
+  } else {
+    ""
+  }
+
+  screen.write(1, top, "YOUR NOTEBOOK{leaves}", dim)
+  if jotted.pages.is_empty() {
+    screen.write(
+      1,
+      top + 1,
+      "Press j on a page that seems to matter, and it's jotted down here.",
+      dim,
+    )
+  }
+
+  for row, number in jotted.open_leaf() {
+    caption = captions.describe(borrowed, number) else captions.unmarked
+    screen.write(1, top + 1 + row, "{number}".pad_start(3), dim)
+    screen.write(5, top + 1 + row, caption, Pen { color: sheet.chalk })
+  }
 }
 
 fn draw_large(filled: Card, borrowed: Volume) -> Sheet {

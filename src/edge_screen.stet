@@ -17,7 +17,8 @@ pub fn draw(edit screen: Sheet, state: Game) {
   number = state.page_number()
   below = 2 + edge.height
   screen.write(edge_art.column_of(number), below, "▲", pen)
-  screen.write_centered(edge_art.column_of(number), below + 1, "{number}", pen)
+  label = if state.notebook.pages.has(number) { "{number}*" } else { "{number}" }
+  screen.write_centered(edge_art.column_of(number), below + 1, label, pen)
   if captions.describe(borrowed, number) is some(caption) {
     screen.write_centered(middle, below + 2, caption, pen)
   }

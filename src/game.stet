@@ -2,6 +2,7 @@
 import ./book { PageNumber, page_count }
 import ./card { Card }
 import ./invent { BookNumber }
+import ./notebook { Notebook }
 import ./page_art
 import ./rebuttal
 import ./volume { Volume }
@@ -17,6 +18,7 @@ pub type Game {
   pub readonly volume: Frozen<Volume>,
   pub readonly screen: Screen = :reading,
   pub card: Card = Card.new(),
+  pub notebook: Notebook = Notebook.new(),
   pub readonly attempts: Size = 0,
   pub readonly rebuttal: Rebuttal? = none,
   // The pages form one long strip, and this many rows of it are above the reading position.

@@ -5,8 +5,8 @@ import ./book
 import ./game { Game, Screen }
 
 pub table help(screen: Screen) -> Str {
-  :reading => "←→ turn  ↑↓ scroll  n/p next/previous mark  z zoom out  Tab card  q quit"
-  :edge    => "←→ move  n/p next/previous mark  z open here  Tab card  q quit"
+  :reading => "←→ turn  ↑↓ scroll  n/p next mark  j jot  z zoom  Tab card  q quit"
+  :edge    => "←→ move  n/p next mark  j jot  z open here  Tab card  q quit"
   :card    => "↑↓ row  a-f borrower  1-6 bookmark  x erase  Enter hand in  Tab book  q quit"
   :ending  => "Tab back to the book  q quit"
 }
@@ -57,6 +57,7 @@ fn leaf_through(edit state: Game, key: Key) {
     :end => state.open_at(book.page_count)
     :char('n') => state.next_mark()
     :char('p') => state.previous_mark()
+    :char('j') => state.notebook.toggle(state.page_number())
     :tab => state.show(:card)
     else => {}
   }
@@ -71,6 +72,8 @@ fn press_on_card(edit state: Game, key: Key) {
     }
     :char(digit) if digit is '1'..='6' => state.card.enter_bookmark(Int(digit) - Int('1'))
     :char('x') | :backspace | :delete => state.card.erase_bookmark()
+    :left | :page_up => state.notebook.turn_leaves(-1)
+    :right | :page_down => state.notebook.turn_leaves(1)
     :enter => state.hand_in()
     :tab | :escape => state.show(:reading)
     else => {}

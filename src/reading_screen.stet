@@ -36,8 +36,14 @@ fn add_banner(edit screen: Sheet, text: Str) {
 fn add_caption(edit screen: Sheet, state: Game, top: Int) {
   number = state.page_number()
   screen.write(side_left, top, "PAGE {number} OF {page_count}", Pen { color: sheet.dim_chalk })
-  caption = captions.describe(state.volume, number) else "Only the story."
+  caption = captions.describe(state.volume, number) else captions.unmarked
   screen.write_lines(side_left, top + 1, wrap(caption, side_width), Pen { color: sheet.chalk })
+  if state.notebook.pages.has(number) {
+    screen.write(side_left, top + 7, "In your notebook.", Pen {
+      color: sheet.dim_chalk,
+      is_italic: true,
+    })
+  }
 }
 
 // On a tall terminal, the reading position is in the middle.

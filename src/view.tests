@@ -1,4 +1,5 @@
 import ./answer { Answer }
+import ./captions
 import ./edge_art
 import ./player { Player, down, end, home, keys_for, left, page_down, right, screen_after, up }
 
@@ -88,4 +89,15 @@ test "a wrong answer opens the book at a page, with all of its marks in view" (g
   expect page.notes.all(note => shown.contains("—{note.writer.title}"))
   expect not she.press(right).contains("NOT SO.")
   expect she.press(keys_for(truth)).contains("Solved in 2 tries")
+}
+
+test "every page that she jots down is listed in full under the card" {
+  var she = Player.new(each(1..=4))
+  _ = she.press("nj".repeat(25))
+  shown = she.press("\t") + she.press(right) + she.press(right)
+  expect she.state.notebook.pages.size == 25
+  for number in she.state.notebook.pages {
+    caption = captions.describe(she.state.volume, number) else panic("n stops only at marks")
+    expect shown.contains("{number} {caption}")
+  }
 }
