@@ -1,4 +1,5 @@
 // Where the player is, and what she can do.
+import ./answer { reader_count }
 import ./book { PageNumber, page_count }
 import ./card { Card }
 import ./invent { BookNumber }
@@ -21,6 +22,7 @@ pub type Game {
   pub notebook: Notebook = Notebook.new(),
   pub readonly attempts: Size = 0,
   pub readonly rebuttal: Rebuttal? = none,
+  pub readonly loans_replayed: Size = 0,
   // The pages form one long strip, and this many rows of it are above the reading position.
   pub readonly scroll: Size = 0,
 }
@@ -78,6 +80,7 @@ pub fn Game.hand_in(edit self) {
   @attempts += 1
   found = @volume.puzzle.contradict(guess) else {
     @rebuttal = none
+    @loans_replayed = 0
     @screen = :ending
     return
   }
@@ -87,3 +90,8 @@ pub fn Game.hand_in(edit self) {
   @open_at(found.page)
   @screen = :reading
 }
+
+pub fn Game.replay_next_loan(edit self) { @loans_replayed = min(@loans_replayed + 1, reader_count) }
+
+// After the last number, the shelf starts again.
+pub fn Game.take_next_book(edit self) { self = Game.new(@volume.number.checked_add(1) else 1) }

@@ -8,7 +8,7 @@ pub table help(screen: Screen) -> Str {
   :reading => "←→ turn  ↑↓ scroll  n/p next mark  j jot  z zoom  Tab card  q quit"
   :edge    => "←→ move  n/p next mark  j jot  z open here  Tab card  q quit"
   :card    => "↑↓ row  a-f borrower  1-6 bookmark  x erase  Enter hand in  Tab book  q quit"
-  :ending  => "Tab back to the book  q quit"
+  :ending  => "n another book  Tab back to this one  q quit"
 }
 
 const scroll_step = 2
@@ -22,7 +22,7 @@ pub fn press(edit state: Game, key: Key) {
     :reading => press_while_reading(edit state, key)
     :edge => press_at_edge(edit state, key)
     :card => press_on_card(edit state, key)
-    :ending => if key is :tab | :escape { state.show(:reading) }
+    :ending => press_at_ending(edit state, key)
   }
 }
 
@@ -75,6 +75,14 @@ fn press_on_card(edit state: Game, key: Key) {
     :left | :page_up => state.notebook.turn_leaves(-1)
     :right | :page_down => state.notebook.turn_leaves(1)
     :enter => state.hand_in()
+    :tab | :escape => state.show(:reading)
+    else => {}
+  }
+}
+
+fn press_at_ending(edit state: Game, key: Key) {
+  match key {
+    :char('n') => state.take_next_book()
     :tab | :escape => state.show(:reading)
     else => {}
   }

@@ -41,3 +41,8 @@ pub fn keys_for(guess: Answer) -> Text {
   bookmarks = readers.map(reader => "{guess.stops.place_of(reader) + 1}").join("")
   "\t{initials}{bookmarks}\r"
 }
+
+pub fn Player.wait(edit self, time: Duration) -> Text {
+  @session.advance(time)
+  @frame().text()
+}

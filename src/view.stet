@@ -1,6 +1,7 @@
 // Joins the game to the terminal.
 import extra/term_ui as ui
 import extra/tui { Event, Frame, Style }
+import ./answer
 import ./card_screen
 import ./edge_screen
 import ./ending_screen
@@ -11,10 +12,13 @@ import ./sheet { Pen, Sheet }
 
 const columns = 80
 const min_rows = 24
+const loan_time = 1200ms
 
 // This runs again after every key, so the state changes only inside a handler.
 pub fn show(edit state: Game) {
   ui.on_event(event => handle(edit state, event))
+  is_replaying = state.screen is :ending and state.loans_replayed < answer.reader_count
+  if is_replaying and ui.every("replay", loan_time) { state.replay_next_loan() }
   ui.canvas((edit frame) => draw(edit frame, state))
 }
 

@@ -101,3 +101,29 @@ test "every page that she jots down is listed in full under the card" {
     expect shown.contains("{number} {caption}")
   }
 }
+
+test "the ending plays the summer back, a loan at a time" {
+  var she = Player.new(each(1..=6))
+  solved = copy she.state.volume.puzzle
+  var shown = she.press(keys_for(solved.truth))
+  expect not shown.contains("•")
+  for turn in 0..6 {
+    shown = she.wait(1200ms)
+    reader = solved.truth.turns.reader_at(turn)
+    line = shown.lines()[15 + turn]
+    expect line.contains(reader.title) and line.trim().ends_with(".")
+    expect line.contains(
+      "gave up on p. {solved.book.bookmarks[solved.truth.stops.place_of(reader)]},"
+    )
+    expect shown.count("[") == turn + 1
+  }
+
+  expect shown.contains("Nobody ever found out")
+}
+
+test "there's always another book" {
+  (number, next) = each((1, 2), (Int.max_value(), 1))
+  var she = Player.new(number)
+  _ = she.press("j" + keys_for(she.state.volume.puzzle.truth) + "n")
+  expect she.state.volume.number == next and she.state.notebook.pages.is_empty()
+}
