@@ -10,14 +10,14 @@ import ./volume { Volume }
 
 const max_scroll = (page_count - 1) * page_art.height
 
-pub type Screen = reading | edge | card | ending
+pub type Screen = rules | reading | edge | card | ending
 
 // Why her last answer was wrong. It's shown whenever its page is.
 pub data Rebuttal { page: PageNumber, text: Text }
 
 pub type Game {
   pub readonly volume: Frozen<Volume>,
-  pub readonly screen: Screen = :reading,
+  pub readonly screen: Screen = :rules,
   pub card: Card = Card.new(),
   pub notebook: Notebook = Notebook.new(),
   pub readonly attempts: Size = 0,

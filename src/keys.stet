@@ -5,8 +5,9 @@ import ./book
 import ./game { Game, Screen }
 
 pub table help(screen: Screen) -> Str {
-  :reading => "←→ turn  ↑↓ scroll  n/p next mark  j jot  z zoom  Tab card  q quit"
-  :edge    => "←→ move  n/p next mark  j jot  z open here  Tab card  q quit"
+  :rules   => "Press any key to open the book. ? brings these rules back, and q quits."
+  :reading => "←→ turn  ↑↓ scroll  n/p next mark  j jot  z zoom  Tab card  ? rules  q quit"
+  :edge    => "←→ move  n/p next mark  j jot  z open here  Tab card  ? rules  q quit"
   :card    => "↑↓ row  a-f borrower  1-6 bookmark  x erase  Enter hand in  Tab book  q quit"
   :ending  => "n another book  Tab back to this one  q quit"
 }
@@ -18,7 +19,9 @@ const leaf_step = 10
 const edge_step = 3
 
 pub fn press(edit state: Game, key: Key) {
+  if key == :char('?') and state.screen is not :rules { return state.show(:rules) }
   match state.screen {
+    :rules => state.show(:reading)
     :reading => press_while_reading(edit state, key)
     :edge => press_at_edge(edit state, key)
     :card => press_on_card(edit state, key)

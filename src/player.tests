@@ -15,8 +15,11 @@ pub const page_down = "\x1b[6~"
 
 pub data Player { state: Game, session: ui.Session }
 
+// She starts with the book open at its first page.
 pub fn Player.new(book: Int = 1, size: (Int, Int) = (80, 24)) -> Player {
-  Player { state: Game.new(book), session: ui.Session.new(size) }
+  var she = Player { state: Game.new(book), session: ui.Session.new(size) }
+  _ = she.press("\r")
+  she
 }
 
 pub fn Player.frame(edit self) -> Frame {

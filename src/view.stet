@@ -8,6 +8,7 @@ import ./ending_screen
 import ./game { Game }
 import ./keys
 import ./reading_screen
+import ./rules_screen
 import ./sheet { Pen, Sheet }
 
 const columns = 80
@@ -43,6 +44,7 @@ fn draw(edit frame: Frame, state: Game) {
 
   var screen = Sheet.new(columns, frame.rows), whole = Sheet.new(frame.columns, frame.rows)
   match state.screen {
+    :rules => rules_screen.draw(edit screen)
     :reading => reading_screen.draw(edit screen, state)
     :card => card_screen.draw(edit screen, state)
     :edge => edge_screen.draw(edit screen, state)

@@ -127,3 +127,9 @@ test "there's always another book" {
   _ = she.press("j" + keys_for(she.state.volume.puzzle.truth) + "n")
   expect she.state.volume.number == next and she.state.notebook.pages.is_empty()
 }
+
+test "? shows all of the rules, and she comes back to the same page" {
+  shown = screen_after(right + "?")
+  expect shown.contains("one answer.") and shown.contains("bookmark is clean.")
+  expect screen_after(right + "??") == screen_after(right)
+}
