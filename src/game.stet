@@ -23,6 +23,7 @@ pub type Game {
   pub readonly attempts: Size = 0,
   pub readonly rebuttal: Rebuttal? = none,
   pub readonly loans_replayed: Size = 0,
+  pub is_confirming_quit: Bool = false,
   // The pages form one long strip, and this many rows of it are above the reading position.
   pub readonly scroll: Size = 0,
 }
@@ -31,6 +32,11 @@ pub type Game {
 pub fn Game.new(number: BookNumber) -> Game { Game { volume: Frozen.of(Volume.new(number)) } }
 
 pub fn Game.show(edit self, screen: Screen) { @screen = screen }
+
+pub fn Game.has_work_to_lose(self) -> Bool {
+  is_solved = @attempts > 0 and @rebuttal is none
+  not is_solved and (@card.entries != Card.new().entries or not @notebook.pages.is_empty())
+}
 
 // The page that's most in view.
 pub fn Game.page_number(self) -> PageNumber {

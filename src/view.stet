@@ -26,7 +26,8 @@ pub fn show(edit state: Game) {
 // Returns false for what the library should handle, such as Ctrl-C.
 fn handle(edit state: Game, event: Event) -> Bool {
   match event {
-    :key(:char('q'), :plain) => ui.quit()
+    :key(:char('q'), :plain) => ask_to_quit(edit state)
+    :key(_, :plain) if state.is_confirming_quit => state.is_confirming_quit = false
     :key(key, :plain) => keys.press(edit state, key)
     :mouse(mouse) if mouse.act is :scroll_up => keys.press(edit state, :up)
     :mouse(mouse) if mouse.act is :scroll_down => keys.press(edit state, :down)
@@ -34,6 +35,21 @@ fn handle(edit state: Game, event: Event) -> Bool {
   }
 
   true
+}
+
+// q is next to a, 1 and Tab, which she presses all the time on the card.
+fn ask_to_quit(edit state: Game) {
+  if state.is_confirming_quit or not state.has_work_to_lose() { return ui.quit() }
+  state.is_confirming_quit = true
+}
+
+fn add_footer(edit screen: Sheet, state: Game) {
+  if state.is_confirming_quit {
+    warning = "Your card and notebook aren't kept. Press q again to quit, or any key to stay."
+    screen.write(1, screen.height - 1, warning, Pen { color: sheet.chalk, is_bold: true })
+  } else {
+    screen.write(1, screen.height - 1, keys.help(state.screen), Pen { color: sheet.dim_chalk })
+  }
 }
 
 fn draw(edit frame: Frame, state: Game) {
@@ -51,7 +67,7 @@ fn draw(edit frame: Frame, state: Game) {
     :ending => ending_screen.draw(edit screen, state)
   }
 
-  screen.write(1, screen.height - 1, keys.help(state.screen), Pen { color: sheet.dim_chalk })
+  add_footer(edit screen, state)
   whole.paste((frame.columns - columns) / 2, 0, screen)
   whole.show(edit frame)
 }

@@ -133,3 +133,21 @@ test "? shows all of the rules, and she comes back to the same page" {
   expect shown.contains("one answer.") and shown.contains("bookmark is clean.")
   expect screen_after(right + "??") == screen_after(right)
 }
+
+test "q asks first only if there's work to lose" {
+  win = keys_for(Player.new().state.volume.puzzle.truth)
+  cases: List<(Text, Bool)> = [
+    ("nq", true),
+    ("jq", false),
+    ("\t1q", false),
+    ("jqq", true),
+    ("jq q", false),
+    (win + "q", true),
+  ]
+  for (typed, quits) in cases {
+    var she = Player.new()
+    shown = she.press(typed)
+    expect she.session.has_quit() == quits
+    expect quits or shown.contains("Press q again")
+  }
+}
