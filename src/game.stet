@@ -21,6 +21,7 @@ pub type Game {
   pub card: Card = Card.new(),
   pub notebook: Notebook = Notebook.new(),
   pub readonly attempts: Size = 0,
+  pub readonly is_solved: Bool = false,
   pub readonly rebuttal: Rebuttal? = none,
   pub readonly loans_replayed: Size = 0,
   pub is_confirming_quit: Bool = false,
@@ -34,8 +35,7 @@ pub fn Game.new(number: BookNumber) -> Game { Game { volume: Frozen.of(Volume.ne
 pub fn Game.show(edit self, screen: Screen) { @screen = screen }
 
 pub fn Game.has_work_to_lose(self) -> Bool {
-  is_solved = @attempts > 0 and @rebuttal is none
-  not is_solved and (@card.entries != Card.new().entries or not @notebook.pages.is_empty())
+  not @is_solved and (@card.entries != Card.new().entries or not @notebook.pages.is_empty())
 }
 
 // The page that's most in view.
@@ -83,8 +83,9 @@ pub fn Game.hand_in(edit self) {
   }
 
   guess = @card.answer() else return
-  @attempts += 1
+  if not @is_solved { @attempts += 1 }
   found = @volume.puzzle.contradict(guess) else {
+    @is_solved = true
     @rebuttal = none
     @loans_replayed = 0
     @screen = :ending

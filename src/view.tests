@@ -77,6 +77,9 @@ test "a card that isn't full can't be handed in" {
 test "the right answer ends the game" {
   var she = Player.new()
   expect she.press(keys_for(she.state.volume.puzzle.truth)).contains("Solved at the first try")
+
+  // Going back to look, and handing it in again, isn't another try.
+  expect she.press("\t\t\r").contains("Solved at the first try")
 }
 
 test "a wrong answer opens the book at a page, with all of its marks in view" (guess: Answer) {
