@@ -54,7 +54,7 @@ fn draw_column(pages: [Page], leaves: [Page], rows: Size) -> Sheet {
   // The more readers got this far, the more thumbed it is.
   thumbs = pages[number - 1..].count(page => page.bookmark is not none)
   column.touch_all((_, y, edit cell) => {
-    wear = F32(thumbs) * (0.05 + 0.08 * noise(vec2(F32(number) / 2.0, F32(y) / 5.0)))
+    wear = F32(thumbs) * (0.04 + 0.05 * noise(vec2(F32(number) / 2.0, F32(y) / 5.0)))
     paper = sheet.cream.mix(grime, wear)
     cell = Cell { glyph: '│', pen: Pen { color: paper.mix(grime, 0.45) }, paper }
     if leaves.max_by(page => wetness(page, y, rows)) is some(wettest) {

@@ -23,7 +23,9 @@ pub fn Player.new(book: Int = 1, size: (Int, Int) = (80, 24)) -> Player {
 }
 
 pub fn Player.frame(edit self) -> Frame {
-  @session.render((edit provider) => with ui.View = edit provider { view.show(edit @state) })
+  @session.render((edit provider) => with ui.View = edit provider {
+    view.show(edit @state, :no_color)
+  })
 }
 
 // Returns the text on the screen after these keys.

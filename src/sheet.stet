@@ -1,6 +1,8 @@
 // A grid of colored cells. Unlike a terminal's, its colors can be read back and mixed.
+import colors { ColorSupport }
 import shading { Rgb, srgb }
-import extra/tui { Color, Frame, Style }
+import extra/tui { Frame, Style }
+import ./palette { terminal_color }
 
 pub const desk = srgb(0x1d2f38)
 pub const chalk = srgb(0xe8e2d0)
@@ -48,11 +50,11 @@ pub fn Sheet.paste(edit self, x: Int, y: Int, other: Sheet) {
   }
 }
 
-pub fn Sheet.show(self, edit frame: Frame) {
+pub fn Sheet.show(self, edit frame: Frame, support: ColorSupport = :no_color) {
   for index, cell in @cells {
     style = Style {
-      color: terminal_color(cell.pen.color),
-      background: terminal_color(cell.paper),
+      color: terminal_color(cell.pen.color, support),
+      background: terminal_color(cell.paper, support),
       bold: cell.pen.is_bold,
       italic: cell.pen.is_italic,
     }
@@ -60,15 +62,6 @@ pub fn Sheet.show(self, edit frame: Frame) {
     frame.put(index % @width, index / @width, "{cell.glyph}", style)
   }
 }
-
-fn terminal_color(color: Rgb) -> Color {
-  shown = color.to_srgb()
-  :rgb(to_byte(shown.r), to_byte(shown.g), to_byte(shown.b))
-}
-
-fn to_byte(level: F32) -> u8 { u8((F64(level) * 255.0).round().to_int_clamped(0, 255)) }
-
-expect terminal_color(srgb(0xf3ead3)) == :rgb(0xf3, 0xea, 0xd3)
 
 test "writing is clipped, and doesn't spill onto the next row" {
   var sheet = Sheet.new(4, 2), frame = Frame.new((4, 2))

@@ -13,7 +13,7 @@ const cell_aspect: F32 = 2.1
 pub fn color_of(liquid: Liquid) -> Rgb {
   match liquid {
     :coffee => srgb(0xa9713a)
-    :seawater => srgb(0x86bcc4)
+    :seawater => srgb(0x74b9d2)
   }
 }
 

@@ -1,4 +1,5 @@
 // Joins the game to the terminal.
+import colors { ColorSupport }
 import extra/term_ui as ui
 import extra/tui { Event, Frame, Style }
 import ./answer
@@ -16,11 +17,11 @@ const min_rows = 24
 const loan_time = 1200ms
 
 // This runs again after every key, so the state changes only inside a handler.
-pub fn show(edit state: Game) {
+pub fn show(edit state: Game, support: ColorSupport) {
   ui.on_event(event => handle(edit state, event))
   is_replaying = state.screen is :ending and state.loans_replayed < answer.reader_count
   if is_replaying and ui.every("replay", loan_time) { state.replay_next_loan() }
-  ui.canvas((edit frame) => draw(edit frame, state))
+  ui.canvas((edit frame) => draw(edit frame, state, support))
 }
 
 // Returns false for what the library should handle, such as Ctrl-C.
@@ -52,7 +53,7 @@ fn add_footer(edit screen: Sheet, state: Game) {
   }
 }
 
-fn draw(edit frame: Frame, state: Game) {
+fn draw(edit frame: Frame, state: Game, support: ColorSupport) {
   if frame.columns < columns or frame.rows < min_rows {
     frame.put(0, 0, "Needs a {columns}x{min_rows} window.", Style {})
     return
@@ -69,5 +70,5 @@ fn draw(edit frame: Frame, state: Game) {
 
   add_footer(edit screen, state)
   whole.paste((frame.columns - columns) / 2, 0, screen)
-  whole.show(edit frame)
+  whole.show(edit frame, support)
 }
