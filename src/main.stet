@@ -1,4 +1,4 @@
-// borrowed-book [--book N]
+// borrowed-book [NUMBER]
 //
 // The Much Borrowed Book, a deduction game that fills the terminal.
 import cli
@@ -12,10 +12,10 @@ import ./view
 
 // Work out who borrowed a battered novel when, and where each of them gave up.
 data Options {
-  book: BookNumber?,  // open book number N, and not one at random
+  book: BookNumber?,  // which book to open, if not one at random
 }
 
-Options is cli.Cli { book as "--book N" }
+Options is cli.Cli { book as "NUMBER" }
 
 // A book that's picked at random has a number that's short enough to tell a friend.
 const shelf_size = 99_999

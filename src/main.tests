@@ -36,3 +36,8 @@ test "it says so if there's no terminal" {
   Terminal.attached = false
   expect main() == 1 and Log.lines.any(line => line.contains("can't use the terminal"))
 }
+
+test "a book's number has to be a positive integer" {
+  Env.arguments = [each("0", "-1", "many", "9223372036854775808")]
+  expect main() == 2 and Terminal.mode is :normal
+}

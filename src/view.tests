@@ -154,3 +154,35 @@ test "q asks first only if there's work to lose" {
     expect quits or shown.contains("Press q again")
   }
 }
+
+const any_keys = [
+  "\t",
+  "\r",
+  "n",
+  "j",
+  "z",
+  "p",
+  "?",
+  "x",
+  "a",
+  "f",
+  "1",
+  "6",
+  "123456\r",
+  "\x1b",
+  "é",
+  up,
+  down,
+  left,
+  right,
+  home,
+  end,
+  page_down,
+]
+
+test "no keys break the screen" (choices: List<u8>) {
+  var she = Player.new()
+  for choice in choices.first_items(20) {
+    expect she.press(any_keys[choice % any_keys.size]).contains("q quit")
+  }
+}

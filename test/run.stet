@@ -1,6 +1,5 @@
-// Types into the built program, PROGRAM, on a terminal of its own, and checks what it draws.
-//
-// Keep this to starting, a key or two and quitting. Test whole screens with a ui.Session.
+// Plays book 1 in the built program, PROGRAM, on a terminal of its own: a look at the pages and the
+// edge, a wrong answer, and then the right one.
 import exec
 import net
 import settings
@@ -25,7 +24,7 @@ fn main() {
     input_permit: exec.any_input(),
   }
 
-  :started(child) = exec.start(program, options) else panic("it didn't start")
+  :started(child) = exec.start("{program} 1", options) else panic("it didn't start")
   terminal = Exec.stream(child, :input) else panic("it has no terminal")
   var screen = tui.Pane.new(80, 24, 0)
   wait_for(terminal, edit screen, "THE MUCH BORROWED BOOK")
@@ -33,6 +32,12 @@ fn main() {
   wait_for(terminal, edit screen, "· 1 ·")
   terminal.add(" ".bytes)
   wait_for(terminal, edit screen, "· 2 ·")
+  terminal.add("z".bytes)
+  wait_for(terminal, edit screen, "No. 1")
+  terminal.add("\tbfacde356124\r".bytes)
+  wait_for(terminal, edit screen, "You had Cleo giving up on page 42")
+  terminal.add("\tbfacde356214\r".bytes)
+  wait_for(terminal, edit screen, "Solved in 2 tries")
   terminal.add("q".bytes)
 
   // Read to the end, since it can't end while the terminal's buffer is full.
