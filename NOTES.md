@@ -14,3 +14,21 @@
 4. The clues allow exactly one answer: one order of borrowers, and one last page for each.
 5. The right answer is accepted, and a wrong one is met with a page that really contradicts it.
 6. Every clue that the answer depends on can be seen on the screen, even without color.
+
+## Other rules
+- A book has 240 pages, and nobody finishes it. The same six people borrow every book.
+- A bookmark goes in last, so its owner's own coffee never stains it. Nor does a spill spoil its
+  spiller's own notes.
+- Coffee browns earlier ink and stains earlier bookmarks. Seawater blurs earlier ink, and leaves no
+  mark on a bookmark.
+- A stain may soak past its spiller's last page. Only the page where it landed shows that they got
+  that far.
+- Each borrower spills once, three of them coffee and three seawater, and no two stains share a page.
+- Notes never settle everything. One pair of neighbors in the order, and one borrower's last page,
+  can be told only from the coffee on the bookmarks.
+- What a note says, apart from an apology, is no clue, and nor is what a bookmark is made of.
+- A wrong answer gets the first page that contradicts it. She may try as often as she likes.
+- Nothing is saved. So `q` asks first if an unsolved book has anything on its card or in its notebook.
+- A book's number is any positive 64-bit integer, and a random one is at most 99,999. After a win,
+  `n` opens the next number.
+- A terminal with only 16 colors gets none.
