@@ -29,7 +29,7 @@ The first screen gives the rules.
 These are about the marks that a book holds. `explains`, in src/book.stet, states the game's rules.
 - In the hidden history, nobody writes or spills beyond the page where they gave up, and whoever
   spills something signs that page.
-- No page contradicts the true answer. Notes bend only around earlier ones, a spill spoils exactly
+- No page contradicts the true answer. No note bends around a later one, a spill spoils exactly
   the ink that was there before it, and coffee stains exactly the bookmarks that were.
 - A book allows no other order, and no other stopping pages. This is checked on every book as it's
   made, by a search that's proved to miss no answer, and a book that fails is thrown away.

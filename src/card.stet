@@ -1,5 +1,4 @@
 // The borrowers' card, on which the player builds her answer.
-import arrays
 import ./answer { Answer, Place, Reader, ranking_of, reader_count }
 
 pub data Entry { reader: Reader, bookmark: Place? = none }
@@ -8,7 +7,9 @@ pub data Entry { reader: Reader, bookmark: Place? = none }
 pub type Card { pub readonly entries: [Entry; reader_count], pub readonly row: Place = 0 }
 
 pub fn Card.new() -> Card {
-  Card { entries: arrays.map(Reader.all, reader => Entry { reader }) }
+  var entries = [Entry { reader: :ada }; reader_count]
+  for row, reader in Reader.all { entries[row].reader = reader }
+  Card { entries }
 }
 
 pub fn Card.move_pencil(edit self, rows: Int) { @row = (@row + rows).floor_mod(reader_count) }
