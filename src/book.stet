@@ -29,8 +29,10 @@ pub data Page {
   bookmark: Bookmark? = none,
 }
 
-// The pages that hold the bookmarks, from the front of the book to the back.
+// The pages that hold the bookmarks, from the front of the book to the back. No two share a page,
+// and nobody finishes the book.
 pub type BookmarkPages = [PageNumber; reader_count]
+  where it[reader_count - 1] < page_count and every i in 1..reader_count { it[i - 1] < it[i] }
 
 pub data Book { pages: List<Page>, bookmarks: BookmarkPages } where pages.size == page_count
 

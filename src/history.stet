@@ -1,6 +1,7 @@
 // What really happened over the summer, and the book that it leaves behind.
 import ./answer { Answer, Place, Reader }
 import ./book { Book, Bookmark, BookmarkPages, Note, Page, PageNumber, Stain, page_count }
+import ./layout
 
 pub data Jotting { writer: Reader, page: PageNumber }
 
@@ -65,12 +66,17 @@ pub fn History.spill(edit self, stain: Stain) -> Bool {
 pub fn History.book(self) -> Book {
   claim book.explains_book(@truth, result)
   claim result.bookmarks == @bookmarks
+  claim layout.is_numbered_in_order(result), layout.lists_its_bookmarks(result)
 
   Book { pages: List.filled_by(page_count, index => @page(index + 1)), bookmarks: @bookmarks }
 }
 
 fn History.page(self, number: PageNumber) -> Page {
   claim book.explains(@truth, result, @bookmarks)
+  claim result.number == number
+  claim every place: Place {
+    (result.bookmark?.place == place) == (@bookmarks[place] == number)
+  }
 
   stain = @stain_on(number)
   notes = @jottings_on(number).map(jotting => Note {

@@ -36,16 +36,26 @@ type Draft { summer: History, quiet_reader: Reader }
 
 // Returns none if the marks didn't fit.
 fn propose(edit rng: Rng, truth: Answer) -> History? {
-  var bookmarks: BookmarkPages = [1; reader_count]
-  for place in 0..reader_count {
-    bookmarks[place] =
-      (place + 1) * bookmark_spacing + rng.between(-bookmark_jitter, bookmark_jitter)
-  }
-
+  bookmarks = scatter_bookmarks(edit rng)
   quiet_reader = truth.stops.reader_at(1 + rng.below(reader_count - 1))
   var draft = Draft { summer: History.new(truth, bookmarks), quiet_reader }
   is_whole = draft.add_spills(edit rng) and draft.add_links(edit rng) and draft.add_notes(edit rng)
   if is_whole { draft.summer } else { none }
+}
+
+fn scatter_bookmarks(edit rng: Rng) -> BookmarkPages {
+  claim never panics
+
+  var numbers: [PageNumber; reader_count] = [1; reader_count]
+  for place in 0..reader_count {
+    invariant every i in 0..place {
+      (numbers[i] - (i + 1) * bookmark_spacing).abs() <= bookmark_jitter
+    }
+
+    numbers[place] = (place + 1) * bookmark_spacing + rng.between(-bookmark_jitter, bookmark_jitter)
+  }
+
+  numbers
 }
 
 // The last bookmark that a reader's marks go up to. It's their own, unless they're the quiet one.

@@ -2,6 +2,7 @@
 import ./answer { Answer, Ranking, all_rankings }
 import ./book { Book, Page, PageNumber, explains, explains_book }
 import ./history { History }
+import ./layout
 import ./objection { Objection }
 
 pub type Puzzle { pub readonly book: Book, pub readonly truth: Answer }
@@ -10,6 +11,7 @@ pub type Puzzle { pub readonly book: Book, pub readonly truth: Answer }
   claim every guess: Answer {
     if explains_book(guess, @book) { guess == @truth }
   }
+  claim layout.is_numbered_in_order(@book), layout.lists_its_bookmarks(@book)
 
 // Returns none if the summer's marks leave more than one answer open.
 pub fn Puzzle.of(summer: History) -> Puzzle? {
