@@ -22,6 +22,22 @@ pub type History {
   claim every spill in @spills {
     @jottings.has(Jotting { writer: spill.spiller, page: spill.source })
   }
+  // No two stains share a page.
+  claim every number: PageNumber {
+    every spill in @spills {
+      every other in @spills {
+        if spill.covers(number) and other.covers(number) { spill == other }
+      }
+    }
+  }
+  // No margin is overfull.
+  claim every number: PageNumber {
+    @jottings.count(jotting => jotting.page == number) <= capacity(@bookmarks, @spills, number)
+  }
+
+spec fn capacity(bookmarks: BookmarkPages, spills: [Stain], number: PageNumber) -> Int {
+  if bookmarks.has(number) { 0 } else if spills.any(spill => spill.covers(number)) { 1 } else { 2 }
+}
 
 pub fn History.new(truth: Answer, bookmarks: BookmarkPages) -> History {
   History { truth, bookmarks }
@@ -38,8 +54,8 @@ pub fn History.stain_on(self, number: PageNumber) -> Stain? {
 // How many more notes fit in a page's margin. A bookmark fills it. A stained page holds only one,
 // so that the stain plainly covers all of the ink.
 pub fn History.room_on(self, number: PageNumber) -> Int {
-  capacity = if @bookmarks.has(number) { 0 } else if @stain_on(number) is none { 2 } else { 1 }
-  capacity - @jottings.count(jotting => jotting.page == number)
+  size = if @bookmarks.has(number) { 0 } else if @stain_on(number) is none { 2 } else { 1 }
+  size - @jottings.count(jotting => jotting.page == number)
 }
 
 // Returns false if the writer never got that far, or the margin is full.
@@ -66,14 +82,25 @@ pub fn History.spill(edit self, stain: Stain) -> Bool {
 pub fn History.book(self) -> Book {
   claim book.explains_book(@truth, result)
   claim result.bookmarks == @bookmarks
-  claim layout.is_numbered_in_order(result), layout.lists_its_bookmarks(result)
+  claim layout.is_sound(result)
 
   Book { pages: List.filled_by(page_count, index => @page(index + 1)), bookmarks: @bookmarks }
 }
 
 fn History.page(self, number: PageNumber) -> Page {
   claim book.explains(@truth, result, @bookmarks)
-  claim result.number == number
+  claim result.number == number, layout.fits_its_margin(result)
+
+  // The page has all of the summer's marks, and no others.
+  claim every stain: Stain {
+    (result.stain == stain) == (@spills.has(stain) and stain.covers(number))
+  }
+
+  claim every writer: Reader {
+    result.notes.any(note => note.writer == writer)
+      == @jottings.has(Jotting { writer, page: number })
+  }
+
   claim every place: Place {
     (result.bookmark?.place == place) == (@bookmarks[place] == number)
   }

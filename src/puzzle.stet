@@ -11,7 +11,7 @@ pub type Puzzle { pub readonly book: Book, pub readonly truth: Answer }
   claim every guess: Answer {
     if explains_book(guess, @book) { guess == @truth }
   }
-  claim layout.is_numbered_in_order(@book), layout.lists_its_bookmarks(@book)
+  claim layout.is_sound(@book)
 
 // Returns none if the summer's marks leave more than one answer open.
 pub fn Puzzle.of(summer: History) -> Puzzle? {
