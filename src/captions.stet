@@ -1,32 +1,37 @@
 // Says in words what a page shows. It leaves the player to work out what follows.
-import ./book { Bookmark, Note, Page, PageNumber, Stain }
+import ./answer { Place }
+import ./book { Bookmark, Liquid, Note, PageNumber }
+import ./clue { Clue, Direction }
+import ./keepsake { Keepsake }
 import ./volume { Volume }
 
 pub const unmarked = "Only the story."
 
 // Returns none for a page with no marks.
 pub fn describe(borrowed: Volume, number: PageNumber) -> Text? {
-  page = borrowed.puzzle.book.page(number)
-  if page.bookmark is some(bookmark) { return describe_bookmark(borrowed, page, bookmark) }
-  match (page.notes[..], page.stain) {
-    ([], none) => none
-    ([], some(stain)) => "There's {origin(stain, number)}."
-    ([note], none) => "{note.writer.title} wrote a note."
-    ([note], some(stain)) => describe_stained_note(note, stain, number)
-    ([earlier, later, ..], _) =>
-      "{later.writer.title}'s note bends around {earlier.writer.title}'s."
+  put_in_words(clue.on(borrowed.puzzle.book.page(number)), borrowed.keepsakes)
+}
+
+fn put_in_words(told: Clue, keepsakes: [Keepsake]) -> Text? {
+  match told {
+    :only_story => none
+    :stain(liquid, direction) => "There's {origin(liquid, direction)}."
+    :note(writer) => "{writer.title} wrote a note."
+    :bend(later, earlier) => "{later.title}'s note bends around {earlier.title}'s."
+    :apology(spiller, liquid) => "{spiller.title} owns up to the {liquid.name}."
+    :note_in_stain(note, liquid, direction) =>
+      "{note.writer.title}'s note is {condition_of(note, liquid)} {origin(liquid, direction)}."
+    :bookmark(place) => "{name_of(place, keepsakes)} is where someone gave up."
+    :bookmark_in_coffee(bookmark, direction) => {
+      name = name_of(bookmark.place, keepsakes)
+      "{name} is {condition_of_bookmark(bookmark)} {origin(:coffee, direction)}."
+    }
   }
 }
 
-fn describe_stained_note(note: Note, stain: Stain, number: PageNumber) -> Text {
-  name = note.writer.title
-  if stain.source == number { return "{name} owns up to the {stain.liquid.name}." }
-  "{name}'s note is {condition_of(note, stain)} {origin(stain, number)}."
-}
-
-pub fn condition_of(note: Note, stain: Stain) -> Str {
+pub fn condition_of(note: Note, liquid: Liquid) -> Str {
   if not note.is_soaked { return "sharp, on top of" }
-  match stain.liquid {
+  match liquid {
     :coffee => "browned by"
     :seawater => "blurred by"
   }
@@ -36,15 +41,10 @@ pub fn condition_of_bookmark(bookmark: Bookmark) -> Str {
   if bookmark.is_stained { "stained by" } else { "clean, on top of" }
 }
 
-fn describe_bookmark(borrowed: Volume, page: Page, bookmark: Bookmark) -> Text {
-  name = "The {borrowed.keepsakes[bookmark.place].title} [{bookmark.place + 1}]"
-  if page.stain is some(stain) and stain.liquid is :coffee {
-    "{name} is {condition_of_bookmark(bookmark)} {origin(stain, page.number)}."
-  } else {
-    "{name} is where someone gave up."
-  }
+fn name_of(place: Place, keepsakes: [Keepsake]) -> Text {
+  "The {keepsakes[place].title} [{place + 1}]"
 }
 
-fn origin(stain: Stain, number: PageNumber) -> Text {
-  "{stain.liquid.name} from {if stain.source < number { "an earlier" } else { "a later" }} page"
+fn origin(liquid: Liquid, direction: Direction) -> Text {
+  "{liquid.name} from {if direction is :back { "an earlier" } else { "a later" }} page"
 }

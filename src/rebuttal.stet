@@ -15,7 +15,7 @@ pub fn explain(reason: Objection, guess: Answer, bookmarks: BookmarkPages) -> Te
       "You put {later.title} {relative_to(guess, later, earlier)}, but {fact}."
     }
     :ink(note, stain) => {
-      fact = "{note.writer.title}'s note is {condition_of(note, stain)} {spill(stain)}"
+      fact = "{note.writer.title}'s note is {condition_of(note, stain.liquid)} {spill(stain)}"
       "You put {note.writer.title} {relative_to(guess, note.writer, stain.spiller)}, but {fact}."
     }
     :bookmark(owner, bookmark, stain) => {
