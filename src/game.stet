@@ -1,5 +1,5 @@
 // Where the player is, and what she can do.
-import ./answer { reader_count }
+import ./answer { Answer, reader_count }
 import ./book { PageNumber, page_count }
 import ./card { Card }
 import ./invent { BookNumber }
@@ -70,16 +70,20 @@ pub fn Game.previous_mark(edit self) {
 // Does nothing until the card is full.
 pub fn Game.hand_in(edit self) {
   require @screen is :card
-  claim (@screen is :ending) == (old @card.answer() == @volume.puzzle.truth)
+  claim (@screen is :ending) == (old @card).says(@volume.puzzle.truth)
+  claim if not (old @card).is_full() { identical(self, old self) }
+  claim identical(@volume, old @volume) and @card == old @card
 
   // A wrong answer leaves the book open at a page that it can't explain.
-  claim if old @card.answer() is some(guess) and guess != @volume.puzzle.truth {
-    @screen is :reading
-      and not book.explains(
-        guess,
-        @volume.puzzle.book.page(@page_number()),
-        @volume.puzzle.book.bookmarks,
-      )
+  claim every guess: Answer {
+    if @card.says(guess) and guess != @volume.puzzle.truth {
+      @screen is :reading
+        and not book.explains(
+          guess,
+          @volume.puzzle.book.page(@page_number()),
+          @volume.puzzle.book.bookmarks,
+        )
+    }
   }
 
   guess = @card.answer() else return
