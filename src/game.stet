@@ -4,6 +4,7 @@ import ./book { PageNumber, page_count }
 import ./card { Card }
 import ./invent { BookNumber }
 import ./notebook { Notebook }
+import ./objection { Objection }
 import ./page_art
 import ./rebuttal
 import ./volume { Volume }
@@ -83,6 +84,17 @@ pub fn Game.hand_in(edit self) {
           @volume.puzzle.book.page(@page_number()),
           @volume.puzzle.book.bookmarks,
         )
+    }
+  }
+
+  // The rebuttal is for that page, and it words a fair objection to this very card.
+  claim every guess: Answer {
+    if @card.says(guess) and guess != @volume.puzzle.truth {
+      returned = @volume.puzzle.book
+      @rebuttal is some(shown) and shown.page == @page_number() and any reason: Objection {
+        objection.is_fair(reason, returned.page(shown.page), guess, returned.bookmarks)
+          and shown.text == rebuttal.explain(reason, guess, returned.bookmarks)
+      }
     }
   }
 

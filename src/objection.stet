@@ -8,8 +8,41 @@ pub type Objection =
   | ink(Note, Stain)
   | bookmark(owner: Reader, Bookmark, Stain)
 
+// The page has the marks that the objection names, and the answer says the opposite of them.
+pub spec fn is_fair(
+  reason: Objection,
+  page: Page,
+  answer: Answer,
+  bookmarks: BookmarkPages,
+) -> Bool {
+  match reason {
+    :wrote_beyond(writer) => {
+      page.notes.any(note => note.writer == writer)
+        and bookmarks[answer.stops.place_of(writer)] < page.number
+    }
+    :bends(later, earlier) => {
+      answer.is_before(later, earlier) and any i in 1..page.notes.size {
+        page.notes[i - 1].writer == earlier and page.notes[i].writer == later
+      }
+    }
+    :ink(note, stain) => {
+      page.notes.has(note)
+        and page.stain == stain
+        and note.is_soaked != answer.is_before(note.writer, stain.spiller)
+    }
+    :bookmark(owner, bookmark, stain) => {
+      page.bookmark == bookmark
+        and page.stain == stain
+        and stain.liquid is :coffee
+        and answer.stops.place_of(owner) == bookmark.place
+        and bookmark.is_stained != answer.is_before(owner, stain.spiller)
+    }
+  }
+}
+
 pub fn to_answer(page: Page, answer: Answer, bookmarks: BookmarkPages) -> Objection? {
   claim (result is none) == book.explains(answer, page, bookmarks)
+  claim if result is some(reason) { is_fair(reason, page, answer, bookmarks) }
 
   to_turns(page, answer.turns)
     else to_stops(page, answer.stops, bookmarks)

@@ -70,6 +70,10 @@ fn first_contradiction(returned: Book, guess: Answer) -> Contradiction? {
   claim (result is none) == explains_book(guess, returned)
   claim if result is some(found) {
     not explains(guess, returned.page(found.page), returned.bookmarks)
+      and objection.is_fair(found.reason, returned.page(found.page), guess, returned.bookmarks)
+      and every earlier in 1..found.page {
+        explains(guess, returned.page(earlier), returned.bookmarks)
+      }
   }
 
   for index, page in returned.pages {
@@ -85,6 +89,14 @@ fn first_contradiction(returned: Book, guess: Answer) -> Contradiction? {
 pub fn Puzzle.contradict(self, guess: Answer) -> Contradiction? {
   claim (result is none) == (guess == @truth)
   claim if result is some(found) { not explains(guess, @book.page(found.page), @book.bookmarks) }
+  claim if result is some(found) {
+    objection.is_fair(found.reason, @book.page(found.page), guess, @book.bookmarks)
+  }
+
+  // It's the first page that contradicts the guess.
+  claim if result is some(found) {
+    every earlier in 1..found.page { explains(guess, @book.page(earlier), @book.bookmarks) }
+  }
 
   first_contradiction(@book, guess)
 }

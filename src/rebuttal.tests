@@ -1,3 +1,6 @@
+import ./book { Book, Page }
+import ./invent { BookNumber }
+import ./objection
 import ./samples { answer_of, sample_puzzle, true_stops, true_turns }
 
 fn rebuttal_of(turns: Str, stops: Str) -> Text {
@@ -24,4 +27,108 @@ test "a bookmark's rebuttal names the owner that she gave it" {
     == "You gave this bookmark to Bram and put Bram after Edie, but {fact}."
   expect rebuttal_of(true_turns, "eadcfb")
     == "You gave this bookmark to Edie, but {fact}, and a bookmark goes in last."
+}
+
+// The rest of this file works out what may truthfully be said against a guess. It starts from the
+// page, finds a spiller by their apology, and calls none of the game's reasoning or wording.
+fn truthful_rebuttals(returned: Book, page: Page, guess: Answer) -> List<Text> {
+  var found = List<Text>()
+  for note in page.notes {
+    name = note.writer.title
+    stop = returned.bookmarks[guess.stops.place_of(note.writer)]
+    if stop < page.number {
+      found.push("You had {name} giving up on page {stop}, but {name} wrote on this one.")
+    }
+  }
+
+  if page.notes[..] is [first, second]
+      and turn_of(guess, second.writer) < turn_of(guess, first.writer) {
+    (inner, outer) = (first.writer.title, second.writer.title)
+    found.push("You put {outer} before {inner}, but {outer}'s note bends around {inner}'s.")
+  }
+
+  found + rebuttals_from_stain(returned, page, guess)
+}
+
+fn rebuttals_from_stain(returned: Book, page: Page, guess: Answer) -> List<Text> {
+  stain = page.stain else return []
+  spiller = returned.page(stain.source).notes[0].writer
+  mishap = "the {stain.liquid.name} that {spiller.title} spilled on page {stain.source}"
+  var found = List<Text>()
+  for note in page.notes {
+    name = note.writer.title
+    lead = turn_of(guess, spiller) - turn_of(guess, note.writer)
+    if note.is_soaked and lead < 0 {
+      harm = if stain.liquid is :coffee { "browned" } else { "blurred" }
+      found.push("You put {name} after {spiller.title}, but {name}'s note is {harm} by {mishap}.")
+    } else if not note.is_soaked and lead > 0 {
+      fact = "{name}'s note is sharp, on top of {mishap}"
+      found.push("You put {name} before {spiller.title}, but {fact}.")
+    }
+  }
+
+  if page.bookmark is some(bookmark) and stain.liquid is :coffee {
+    owner = guess.stops.reader_at(bookmark.place)
+    gift = "You gave this bookmark to {owner.title}"
+    lead = turn_of(guess, spiller) - turn_of(guess, owner)
+    if bookmark.is_stained and lead == 0 {
+      found.push("{gift}, but it's stained by {mishap}, and a bookmark goes in last.")
+    } else if bookmark.is_stained and lead < 0 {
+      found.push(
+        "{gift} and put {owner.title} after {spiller.title}, but it's stained by {mishap}."
+      )
+    } else if not bookmark.is_stained and lead > 0 {
+      fact = "it's clean, on top of {mishap}"
+      found.push("{gift} and put {owner.title} before {spiller.title}, but {fact}.")
+    }
+  }
+
+  found
+}
+
+fn turn_of(guess: Answer, reader: Reader) -> Int { guess.turns.places[Int(reader)] }
+
+fn check_every_page(returned: Book, guess: Answer) -> List<Text> {
+  returned.pages.filter_map(page => {
+    truthful = truthful_rebuttals(returned, page, guess)
+    reason = objection.to_answer(page, guess, returned.bookmarks)
+    expect (reason is none) == truthful.is_empty()
+    text = explain(try reason, guess, returned.bookmarks)
+    expect truthful.has(text)
+    text
+  })
+}
+
+test "a rebuttal is true of the guess and of the page" (number: BookNumber, guesses: [Answer; 8]) {
+  returned = invent.new_puzzle(number).book
+  for guess in guesses { _ = check_every_page(returned, guess) }
+}
+
+test "every form of rebuttal comes up, and is true" {
+  var texts = List<Text>()
+  rankings = answer.all_rankings()
+  for number in 1..=4 {
+    returned = invent.new_puzzle(number).book
+    for at in 0..720 by 17 {
+      texts.append(check_every_page(returned, Answer {
+        turns: rankings[at],
+        stops: rankings[at * 7 % 720],
+      }))
+    }
+  }
+
+  for form in [
+    "giving up",
+    "bends around",
+    "browned",
+    "blurred",
+    "sharp, on top of the coffee",
+    "sharp, on top of the seawater",
+    "goes in last",
+    "clean",
+  ] {
+    expect texts.any(text => text.contains(form))
+  }
+
+  expect texts.any(text => text.contains("and put") and text.contains("stained"))
 }
