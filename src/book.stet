@@ -38,6 +38,10 @@ pub data Book { pages: List<Page>, bookmarks: BookmarkPages } where pages.size =
 
 pub fn Book.page(self, number: PageNumber) -> read Page { @pages[number - 1] }
 
+pub spec fn Book.has_stain(self, stain: Stain) -> Bool {
+  any number: PageNumber { @page(number).stain == stain }
+}
+
 pub fn Page.has_note_or_bookmark(self) -> Bool { not @notes.is_empty() or @bookmark is not none }
 
 // The rules of the game, as the player is told them: could the summer that `answer` describes have

@@ -83,8 +83,14 @@ pub fn History.book(self) -> Book {
   claim book.explains_book(@truth, result)
   claim result.bookmarks == @bookmarks
   claim layout.is_sound(result)
+  claim every stain: Stain { result.has_stain(stain) == @spills.has(stain) }
 
-  Book { pages: List.filled_by(page_count, index => @page(index + 1)), bookmarks: @bookmarks }
+  pages = List.filled_by(page_count, index => @page(index + 1))
+  returned = Book { pages, bookmarks: @bookmarks }
+
+  // Each spill shows on the page where it landed.
+  prove every spill in @spills { returned.page(spill.source).stain == spill }
+  returned
 }
 
 fn History.page(self, number: PageNumber) -> Page {

@@ -20,13 +20,59 @@ const spare_links = 5
 const idle_notes_each = 2
 
 pub fn new_puzzle(number: BookNumber) -> Puzzle {
+  claim has_one_spill_each(result.book)
+
   var rng = random.new(number)
   rankings = all_rankings()
   loop {
     truth = Answer { turns: pick(edit rng, rankings), stops: pick(edit rng, rankings) }
     summer = propose(edit rng, truth) else continue
     if not has_variety(summer.book()) { continue }
-    if Puzzle.of(summer) is some(found) { return found }
+    found = Puzzle.of(summer) else continue
+    proof a_full_set_has_one_spill_each(found.book, summer.spills)
+    return found
+  }
+}
+
+// Each borrower spills once, three of them coffee and three seawater.
+pub spec fn has_one_spill_each(returned: Book) -> Bool {
+  Reader.all.count(reader => has_spilled(returned, reader, :coffee)) == 3
+    and Reader.all.count(reader => has_spilled(returned, reader, :seawater)) == 3
+    and every stain: Stain {
+      every other: Stain {
+        if returned.has_stain(stain) and returned.has_stain(other) and stain != other {
+          stain.spiller != other.spiller
+        }
+      }
+    }
+}
+
+spec fn has_spilled(returned: Book, reader: Reader, liquid: Liquid) -> Bool {
+  any stain: Stain {
+    returned.has_stain(stain) and stain.spiller == reader and stain.liquid == liquid
+  }
+}
+
+// There's one for each reader, with the coffee first.
+spec fn is_full_set(spills: [Stain]) -> Bool {
+  spills.size == reader_count and every i in 0..reader_count {
+    (spills[i].liquid is :coffee) == (i < 3)
+      and every j in 0..i { spills[i].spiller != spills[j].spiller }
+  }
+}
+
+proof fn a_full_set_has_one_spill_each(returned: Book, spills: [Stain]) {
+  require is_full_set(spills), every stain: Stain { returned.has_stain(stain) == spills.has(stain) }
+  claim has_one_spill_each(returned)
+
+  prove every reader: Reader {
+    has_spilled(returned, reader, :coffee)
+      == (spills[0].spiller == reader or spills[1].spiller == reader or spills[2].spiller == reader)
+  }
+
+  prove every reader: Reader {
+    has_spilled(returned, reader, :seawater)
+      == (spills[3].spiller == reader or spills[4].spiller == reader or spills[5].spiller == reader)
   }
 }
 
@@ -36,6 +82,8 @@ type Draft { summer: History, quiet_reader: Reader }
 
 // Returns none if the marks didn't fit.
 fn propose(edit rng: Rng, truth: Answer) -> History? {
+  claim if result is some(summer) { is_full_set(summer.spills) }
+
   bookmarks = scatter_bookmarks(edit rng)
   quiet_reader = truth.stops.reader_at(1 + rng.below(reader_count - 1))
   var draft = Draft { summer: History.new(truth, bookmarks), quiet_reader }
@@ -69,7 +117,17 @@ fn Draft.page_limit(self, reader: Reader) -> PageNumber {
 
 // Half of the readers spill coffee near a bookmark, and the others get the book splashed.
 fn Draft.add_spills(edit self, edit rng: Rng) -> Bool {
-  for index, spiller in rng.sample(Reader.all, reader_count) {
+  claim if result and (old @summer).spills.is_empty() { is_full_set(@summer.spills) }
+
+  spillers = rng.sample(Reader.all, reader_count)
+  for index, spiller in spillers {
+    invariant if (old @summer).spills.is_empty() {
+      @summer.spills.size == index and every i in 0..index {
+        @summer.spills[i].spiller == spillers[i]
+          and (@summer.spills[i].liquid is :coffee) == (i < 3)
+      }
+    }
+
     liquid: Liquid = if index < reader_count / 2 { :coffee } else { :seawater }
     reach = if liquid is :coffee { rng.between(5, 7) } else { rng.between(3, 4) }
     var sources = if liquid is :coffee {
@@ -91,7 +149,15 @@ fn Draft.pages_near_bookmarks(self) -> List<PageNumber> {
 }
 
 fn Draft.spill_at_first(edit self, sources: [PageNumber], stain: Stain) -> Bool {
+  claim if result {
+    any source: PageNumber {
+      @summer.spills == old @summer.spills + [Stain { ..stain, source }]
+    }
+  }
+
   for source in sources {
+    invariant @summer.spills == old @summer.spills
+
     if @summer.spill(Stain { ..stain, source }) { return true }
   }
 

@@ -1,6 +1,6 @@
 // A book that has exactly one answer, and the verdict on a guess.
 import ./answer { Answer, Ranking, all_rankings }
-import ./book { Book, Page, PageNumber, explains, explains_book }
+import ./book { Book, Page, PageNumber, Stain, explains, explains_book }
 import ./history { History }
 import ./layout
 import ./objection { Objection }
@@ -16,6 +16,9 @@ pub type Puzzle { pub readonly book: Book, pub readonly truth: Answer }
 // Returns none if the summer's marks leave more than one answer open.
 pub fn Puzzle.of(summer: History) -> Puzzle? {
   claim if result is some(puzzle) { puzzle.truth == summer.truth }
+  claim if result is some(puzzle) {
+    every stain: Stain { puzzle.book.has_stain(stain) == summer.spills.has(stain) }
+  }
 
   returned = summer.book()
   if rival(returned, summer.truth) is not none { return none }
