@@ -8,6 +8,7 @@ import ./answer { Answer, Place, Reader, all_rankings, reader_count }
 import ./book { Book, BookmarkPages, Liquid, PageNumber, Stain }
 import ./history { History }
 import ./puzzle { Puzzle }
+import ./wordings
 
 // The same number always gives the same book.
 pub type BookNumber = Int where it >= 1
@@ -21,6 +22,7 @@ const idle_notes_each = 2
 
 pub fn new_puzzle(number: BookNumber) -> Puzzle {
   claim has_one_spill_each(result.book)
+  claim wordings.are_enough_for(result.book)
 
   var rng = random.new(number)
   rankings = all_rankings()
@@ -29,6 +31,7 @@ pub fn new_puzzle(number: BookNumber) -> Puzzle {
     summer = propose(edit rng, truth) else continue
     if not has_variety(summer.book()) { continue }
     found = Puzzle.of(summer) else continue
+    if not wordings.are_enough_for(found.book) { continue }
     proof a_full_set_has_one_spill_each(found.book, summer.spills)
     return found
   }

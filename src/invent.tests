@@ -1,4 +1,6 @@
 import ./objection
+import ./samples { unmarked_history }
+import ./voices
 
 test "the same number gives the same book, and the next gives another" {
   expect new_puzzle(7).book == new_puzzle(7).book and new_puzzle(7).book != new_puzzle(8).book
@@ -32,4 +34,19 @@ test "no page has a note that's beyond its writer's bookmark" {
     stop = made.book.bookmarks[made.truth.stops.place_of(reader)]
     expect made.book.pages[stop..].all(page => page.notes.all(note => note.writer != reader))
   }
+}
+
+// If a voice had fewer, some summers would be thrown away, and their numbers would give other
+// books.
+test "a voice has words for a link with everyone else, and for all of its own notes" {
+  voice = voices.of(each(Reader.all))
+  links = reader_count - 1
+  expect voice.replies.size >= links and voice.remarks.size >= links + 1 + idle_notes_each
+}
+
+test "a book that needs more words than a voice has is refused" {
+  (count, is_enough) = each((8, true), (9, false))
+  var summer = unmarked_history()
+  for page in 1..=count { expect summer.write(:ada, page) }
+  expect wordings.are_enough_for(summer.book()) == is_enough
 }
