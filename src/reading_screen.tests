@@ -1,0 +1,84 @@
+import ./answer { Answer, Ranking, Reader }
+import ./book { Bookmark, Liquid, Note, Page, Stain }
+import ./invent { BookNumber }
+import ./legibility { check_marks, clear_rows }
+import ./objection { Objection }
+import ./player { Player, keys_for }
+import ./rebuttal
+import ./samples { answer_of }
+
+fn swapped(ranking: Ranking, first: Int, second: Int) -> Ranking {
+  var places = ranking.places
+  places.swap(first, second)
+  Ranking { places }
+}
+
+// Answers that are nearly right get past the first pages, to the bookmarks.
+fn near_misses(truth: Answer) -> List<Answer> {
+  var found = List<Answer>()
+  for first in 0..6 {
+    for second in 0..first {
+      found.push(Answer { ..truth, turns: swapped(truth.turns, first, second) })
+      found.push(Answer { ..truth, stops: swapped(truth.stops, first, second) })
+    }
+  }
+
+  found
+}
+
+fn left_part(line: Str, width: Int) -> Text {
+  var text = ""
+  for char in line.char_list().first_items(width) { text.push_char(char) }
+  text
+}
+
+// Hands in a wrong answer, looks at the screen that meets it, and returns the page that's open.
+fn check_rebuttal(edit she: Player, guess: Answer, rows: Int) -> Page {
+  lines = she.press(keys_for(guess)).lines().map(line => copy line)
+  shown = she.state.rebuttal else panic("the guess is wrong")
+  page = she.state.volume.puzzle.book.page(shown.page)
+  top = 1 + (rows - 2 - page_art.height) / 2
+  check_marks(page, lines[top..top + clear_rows].map(line => left_part(line, page_art.width)))
+
+  banner_top = lines.find_where(line => line.contains("NOT SO.")) else panic("it has a banner")
+  expect banner_top >= top + clear_rows
+  expect lines[banner_top..rows - 1].map(line => line.trim()).join(" ") == "NOT SO. {shown.text}"
+  page
+}
+
+test "a rebuttal is shown in full, and leaves the notes, the stain and the bookmark in view" {
+  set_time_limit(120s)
+  rows = each(24, 25, 40)
+  var she = Player.new(each(1, 55, 172), (80, rows)), met = List<Page>()
+  for guess in near_misses(she.state.volume.puzzle.truth) {
+    met.push(check_rebuttal(edit she, guess, rows))
+  }
+
+  expect met.any(page => page.bookmark is not none) and met.any(page => page.stain is not none)
+}
+
+test "any book's rebuttal leaves its marks in view" (number: BookNumber, choice: u8) {
+  var she = Player.new(number)
+  guesses = near_misses(she.state.volume.puzzle.truth)
+  _ = check_rebuttal(edit she, guesses[choice % guesses.size], 24)
+}
+
+test "no rebuttal's banner reaches the rows that hold the marks" {
+  (reader, spiller) = (each(Reader.all), each(Reader.all))
+  stain = Stain { liquid: each(Liquid.all), source: 239, reach: 1, spiller }
+  is_marked = each(true, false)
+  reasons: List<Objection> = [
+    :wrote_beyond(reader),
+    :bends(reader, spiller),
+    :ink(Note { writer: reader, is_soaked: is_marked }, stain),
+    :bookmark(reader, Bookmark { place: 0, is_stained: is_marked }, stain),
+  ]
+  for reason in reasons {
+    for order in ["abcdef", "fedcba"] {
+      text = rebuttal.explain(reason, answer_of(order, order), [234, 235, 236, 237, 238, 239])
+      var screen = Sheet.new(80, 24)
+      add_banner(edit screen, text)
+      expect legibility.plain_rows(screen).first_items(1 + clear_rows).all(row => row.is_blank())
+    }
+  }
+}
