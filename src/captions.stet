@@ -12,7 +12,7 @@ pub fn describe(borrowed: Volume, number: PageNumber) -> Text? {
   put_in_words(clue.on(borrowed.puzzle.book.page(number)), borrowed.keepsakes)
 }
 
-fn put_in_words(told: Clue, keepsakes: [Keepsake]) -> Text? {
+pub fn put_in_words(told: Clue, keepsakes: [Keepsake]) -> Text? {
   match told {
     :only_story => none
     :stain(liquid, direction) => "There's {origin(liquid, direction)}."

@@ -1,5 +1,7 @@
 // Solves books from the text on the screen, by the rules on the slip. It calls none of the game's
 // own reasoning, so it shows that what the player is told is enough, and that it's true.
+import ./captions { describe, unmarked }
+import ./invent { BookNumber }
 import ./player { Player, right }
 
 // A reader is known by their initial. An order, or the bookmarks' owners, is a word of six
@@ -101,13 +103,24 @@ fn Findings.solutions(self) -> List<(Text, Text)> {
   found
 }
 
+fn solve(edit she: Player, captions: [Text]) {
+  [(order, owners)] = study(captions).solutions() else panic("there's one answer")
+  bookmarks = order.bytes.map(initial => "{position(owners, initial) + 1}").join("")
+  expect she.press("\t{order}{bookmarks}\r").contains("Solved at the first try")
+}
+
 test "the screen leads to exactly one answer, and the game accepts it" {
   set_time_limit(120s)
   var she = Player.new(each(1, 2, 3, 404, 99_999))
-  [(order, owners)] = study(read_captions(edit she)).solutions() else {
-    panic("there's one answer")
-  }
+  captions = read_captions(edit she)
+  solve(edit she, captions)
+}
 
-  bookmarks = order.bytes.map(initial => "{position(owners, initial) + 1}").join("")
-  expect she.press("\t{order}{bookmarks}\r").contains("Solved at the first try")
+// This skips drawing the pages, which is what takes the time.
+test "any book's captions lead to exactly one answer, and the game accepts it" (
+  number: BookNumber,
+) {
+  var she = Player.new(number)
+  captions = List.filled_by(240, at => describe(she.state.volume, at + 1) else unmarked)
+  solve(edit she, captions)
 }

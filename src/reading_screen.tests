@@ -1,11 +1,12 @@
 import ./answer { Answer, Ranking, Reader }
 import ./book { Bookmark, Liquid, Note, Page, Stain }
 import ./invent { BookNumber }
+import ./keepsake { Keepsake }
 import ./legibility { check_marks, clear_rows }
 import ./objection { Objection }
 import ./player { Player, keys_for }
 import ./rebuttal
-import ./samples { answer_of }
+import ./samples { all_clues, answer_of }
 
 fn swapped(ranking: Ranking, first: Int, second: Int) -> Ranking {
   var places = ranking.places
@@ -80,5 +81,17 @@ test "no rebuttal's banner reaches the rows that hold the marks" {
       add_banner(edit screen, text)
       expect legibility.plain_rows(screen).first_items(1 + clear_rows).all(row => row.is_blank())
     }
+  }
+}
+
+// There are six rows between the page's number and "In your notebook", and a notebook's line is 75
+// wide.
+test "every caption fits beside the page, and on a line of the notebook" {
+  keepsakes = List.filled(6, each(Keepsake.all))
+  for told in all_clues() {
+    caption = captions.put_in_words(told, keepsakes) else panic("it has marks")
+    lines = wrap(caption, side_width)
+    expect lines.size <= 6 and lines.all(line => side_left + line.char_count() <= 80)
+    expect caption.char_count() <= 75
   }
 }

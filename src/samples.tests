@@ -1,6 +1,7 @@
 // A small summer, written by hand, for the tests to share.
 import ./answer { Answer, Ranking, Reader }
-import ./book { Stain }
+import ./book { Bookmark, Liquid, Note, Stain }
+import ./clue { Clue, Direction }
 import ./history { History }
 import ./keepsake { Keepsake }
 import ./puzzle { Puzzle }
@@ -52,4 +53,32 @@ pub fn sample_puzzle() -> Puzzle { Puzzle.of(sample_history()) else panic("it ha
 // It has no wordings of its own, so its pages can't be drawn.
 pub fn sample_volume() -> Volume {
   Volume { ..Volume.new(1), puzzle: sample_puzzle(), keepsakes: Keepsake.all }
+}
+
+// Everything that a caption could have to say about a page with marks.
+pub fn all_clues() -> List<Clue> {
+  var found = List<Clue>()
+  for writer in Reader.all {
+    found.push(:note(writer))
+    for earlier in Reader.all { found.push(:bend(writer, earlier)) }
+    for liquid in Liquid.all { found.push(:apology(writer, liquid)) }
+  }
+
+  for place in 0..6 { found.push(:bookmark(place)) }
+  for direction in Direction.all {
+    for liquid in Liquid.all { found.push(:stain(liquid, direction)) }
+    for is_wet in [true, false] {
+      for place in 0..6 {
+        found.push(:bookmark_in_coffee(Bookmark { place, is_stained: is_wet }, direction))
+      }
+
+      for writer in Reader.all {
+        for liquid in Liquid.all {
+          found.push(:note_in_stain(Note { writer, is_soaked: is_wet }, liquid, direction))
+        }
+      }
+    }
+  }
+
+  found
 }
