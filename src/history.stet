@@ -83,7 +83,13 @@ pub fn History.book(self) -> Book {
   claim book.explains_book(@truth, result)
   claim result.bookmarks == @bookmarks
   claim layout.is_sound(result)
+
+  // It has all of the summer's stains and notes, and no others.
   claim every stain: Stain { result.has_stain(stain) == @spills.has(stain) }
+  claim every jotting: Jotting {
+    result.page(jotting.page).notes.any(note => note.writer == jotting.writer)
+      == @jottings.has(jotting)
+  }
 
   pages = List.filled_by(page_count, index => @page(index + 1))
   returned = Book { pages, bookmarks: @bookmarks }
@@ -96,6 +102,7 @@ pub fn History.book(self) -> Book {
 fn History.page(self, number: PageNumber) -> Page {
   claim book.explains(@truth, result, @bookmarks)
   claim result.number == number, layout.fits_its_margin(result)
+  claim layout.has_a_cause_for_each_mark(result)
 
   // The page has all of the summer's marks, and no others.
   claim every stain: Stain {

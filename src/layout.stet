@@ -8,6 +8,7 @@ pub spec fn is_sound(returned: Book) -> Bool {
     and has_unbroken_stains(returned)
     and has_every_apology(returned)
     and returned.pages.all(fits_its_margin)
+    and returned.pages.all(has_a_cause_for_each_mark)
 }
 
 spec fn is_numbered_in_order(returned: Book) -> Bool {
@@ -47,4 +48,10 @@ spec fn has_every_apology(returned: Book) -> Bool {
 // The captions and the drawing have room for no more than this.
 pub spec fn fits_its_margin(page: Page) -> Bool {
   page.notes.size <= if page.bookmark is not none { 0 } else if page.stain is none { 2 } else { 1 }
+}
+
+// Ink is only spoiled in a stain, and a bookmark only in coffee.
+pub spec fn has_a_cause_for_each_mark(page: Page) -> Bool {
+  (page.stain is not none or page.notes.all(note => not note.is_soaked))
+    and (page.stain?.liquid == :coffee or page.bookmark?.is_stained != true)
 }
