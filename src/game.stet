@@ -30,10 +30,16 @@ pub type Game {
   pub readonly scroll: Size = 0,
 }
   claim @scroll <= max_scroll
+  // The ending gives the answer away.
+  claim if @screen is :ending { @is_solved }
 
 pub fn Game.new(number: BookNumber) -> Game { Game { volume: Frozen.of(Volume.new(number)) } }
 
-pub fn Game.show(edit self, screen: Screen) { @screen = screen }
+pub fn Game.show(edit self, screen: Screen) {
+  proved require screen is not :ending
+
+  @screen = screen
+}
 
 pub fn Game.has_work_to_lose(self) -> Bool {
   not @is_solved and (@card.entries != Card.new().entries or not @notebook.pages.is_empty())
@@ -72,6 +78,7 @@ pub fn Game.previous_mark(edit self) {
 pub fn Game.hand_in(edit self) {
   require @screen is :card
   claim (@screen is :ending) == (old @card).says(@volume.puzzle.truth)
+  claim @is_solved == (old @is_solved or (old @card).says(@volume.puzzle.truth))
   claim if not (old @card).is_full() { identical(self, old self) }
   claim identical(@volume, old @volume) and @card == old @card
 

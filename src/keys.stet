@@ -19,6 +19,14 @@ const leaf_step = 10
 const edge_step = 3
 
 pub fn press(edit state: Game, key: Key) {
+  // The one way to win is to press Enter on a card that has the true answer, and that always does.
+  claim if not old state.is_solved {
+    state.is_solved
+      == (old state.screen is :card
+        and key == :enter
+        and (old state.card).says(old state.volume.puzzle.truth))
+  }
+
   if key == :char('?') and state.screen is not :rules { return state.show(:rules) }
   match state.screen {
     :rules => state.show(:reading)
