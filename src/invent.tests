@@ -1,3 +1,4 @@
+import ./answer { Ranking }
 import ./objection
 import ./samples { unmarked_history }
 import ./voices
@@ -16,12 +17,28 @@ test "anyone may come first or last, and anyone may give up first" {
 }
 
 test "the bookmarks are needed, both for the order and for the stops" {
-  made = new_puzzle(each(1..=12))
+  check_bookmarks_are_needed(new_puzzle(each(1..=12)))
+}
+
+test "any number gives a book that needs its bookmarks" (number: BookNumber) {
+  check_bookmarks_are_needed(new_puzzle(number))
+}
+
+fn check_bookmarks_are_needed(made: Puzzle) {
   var plain = copy made.book
   for edit page in plain.pages { page.bookmark = none }
   allowed = all_rankings().count(turns => allows(plain, Answer { ..made.truth, turns }))
   expect allowed > 1
   expect all_rankings().count(stops => allows(plain, Answer { ..made.truth, stops })) == 2
+
+  // Just one pair of neighbors could have come the other way round.
+  open_pairs = [1, 2, 3, 4, 5].count(later => {
+    var places = made.truth.turns.places
+    places.swap(Int(made.truth.turns.reader_at(later - 1)), Int(made.truth.turns.reader_at(later)))
+    allows(plain, Answer { ..made.truth, turns: Ranking { places } })
+  })
+
+  expect open_pairs == 1
 }
 
 fn allows(returned: Book, guess: Answer) -> Bool {
