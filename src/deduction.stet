@@ -30,8 +30,6 @@ pub proof fn a_stain_leads_to_its_spiller(returned: Book, number: PageNumber) {
   stain = returned.page(number).stain else return
   if stain.source == number { return }
   next = if stain.source < number { number - 1 } else { number + 1 }
-  prove returned.page(next).stain == stain
-  prove clues_in(returned)[next - 1] == clue.on(returned.page(next))
   a_stain_leads_to_its_spiller(returned, next)
 }
 
@@ -44,29 +42,7 @@ proof fn a_clue_says_what_its_page_does(returned: Book, guess: Answer, number: P
   prove every reader: Reader {
     got_as_far(guess, clues_in(returned), reader, number - 1)
       == (number <= returned.bookmarks[guess.stops.place_of(reader)])
-  } by {
-    a_bookmark_is_where_it_is_listed(returned, guess, reader, number)
   }
-
-  prove clues_in(returned)[number - 1] == clue.on(returned.page(number))
-}
-
-proof fn a_bookmark_is_where_it_is_listed(
-  returned: Book,
-  guess: Answer,
-  reader: Reader,
-  number: PageNumber,
-) {
-  require layout.is_sound(returned)
-  claim got_as_far(guess, clues_in(returned), reader, number - 1)
-    == (number <= returned.bookmarks[guess.stops.place_of(reader)])
-
-  stop = returned.bookmarks[guess.stops.place_of(reader)]
-  prove every at in 0..page_count {
-    bookmark_in(clues_in(returned)[at]) == returned.page(at + 1).bookmark?.place
-  }
-
-  prove bookmark_in(clues_in(returned)[stop - 1]) == guess.stops.place_of(reader)
 }
 
 pub spec fn clues_in(returned: Book) -> [Clue] { returned.pages.map(page => clue.on(page)) }
