@@ -82,15 +82,13 @@ pub fn Game.hand_in(edit self) {
   claim if not (old @card).is_full() { identical(self, old self) }
   claim identical(@volume, old @volume) and @card == old @card
 
-  // A wrong answer leaves the book open at a page that it can't explain.
+  // A wrong answer leaves the book open at the first page that it can't explain.
   claim every guess: Answer {
     if @card.says(guess) and guess != @volume.puzzle.truth {
-      @screen is :reading
-        and not book.explains(
-          guess,
-          @volume.puzzle.book.page(@page_number()),
-          @volume.puzzle.book.bookmarks,
-        )
+      returned = @volume.puzzle.book
+      @screen is :reading and every number in 1..=@page_number() {
+        book.explains(guess, returned.page(number), returned.bookmarks) == (number < @page_number())
+      }
     }
   }
 
