@@ -26,6 +26,7 @@
 - Each borrower spills once, three of them coffee and three seawater, and no two stains share a page.
 - Notes never settle everything. One pair of neighbors in the order, and one borrower's last page,
   can be told only from the coffee on the bookmarks.
+- Nobody says the same thing twice in one book.
 - What a note says, apart from an apology, is no clue, and nor is what a bookmark is made of.
 - A wrong answer gets the first page that contradicts it. She may try as often as she likes.
 - Nothing is saved. So `q` asks first if an unsolved book has anything on its card or in its notebook.

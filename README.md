@@ -26,28 +26,57 @@ The first screen gives the rules.
 | ?, q | the rules, quit | the same |
 
 ## What's proved
-These are about the marks that a book holds. `explains`, in src/book.stet, states the game's rules.
-- In the hidden history, nobody writes or spills beyond the page where they gave up, and whoever
-  spills something signs that page.
+The proofs reach from the hidden history to the clue behind each caption, and from the card's rows
+to the verdict. They stop short of the wording and the drawing. The game's rules are stated twice:
+of a book by `explains` in src/book.stet, and of the clues alone in src/deduction.stet.
+
+**The book**
+- It has all of its history's notes and stains, and no others. Nobody writes or spills beyond the
+  page where they gave up, and nobody finishes it.
+- Each borrower spills once, three of them coffee and three seawater. No two stains share a page.
 - No page contradicts the true answer. No note bends around a later one, a spill spoils exactly
   the ink that was there before it, and coffee stains exactly the bookmarks that were.
-- A book allows no other order, and no other stopping pages. This is checked on every book as it's
-  made, by a search that's proved to miss no answer, and a book that fails is thrown away.
-- Handing in the true answer wins. Any other full card opens the book at a page that it can't explain.
+- Its pages are numbered in order, and each bookmark is on just the page that's listed for it.
+
+**The clues**
+- The page where a spill landed has its spiller's note, and no other. Following a stain the way that
+  its clue points leads to that apology, and never to someone else's.
+- The clues alone fit the true answer, and no other order or stopping pages. This rests on the
+  first check below.
+
+**The card**
+- Everyone is on it once, and no two share a bookmark. A borrower or a bookmark goes on the pencil's
+  row, and the answer that's handed in is what the rows say.
+- Enter on a card with the true answer wins. No other key or card does, and the ending can't be
+  seen before that.
+- Any other full card opens the book at the first page that it can't explain. The rebuttal is made
+  from marks that are on that page, and that the card gets wrong.
+
+## What's checked on every book
+A book that fails either check is thrown away as it's made, and it's proved that none gets past.
+- It has no second answer. The search for one is proved to miss none.
+- Each borrower has enough wordings for their notes. Given that, it's proved that every note gets
+  its words, without a panic.
 
 ## What's only tested
-- That every number gives a book, and that its bookmarks are needed to solve it.
-- That a book has all of its history's marks, against a model that lends it out six times.
-- That the marks are drawn, and show without color. One test solves books from the captions on the
-  screen, with reasoning of its own.
-- That the card holds what was typed, the wording of a rebuttal, the keys and the rest of the screen.
+- That every number gives a book. slow/shelf.stet, which the gate doesn't run, makes all 99,999 that
+  can come up at random.
+- That the bookmarks are needed to solve a book, and that nobody says the same thing twice.
+- The words. Every possible caption is read back as its clue, and rebuttals are compared with what
+  the page and the guess show. A solver with reasoning of its own solves generated books from their
+  captions, and five books from the screen.
+- That the marks are drawn, show without color, and stay clear of a rebuttal's banner. This is tried
+  on generated books, and on every blot, keepsake and reply. Without color, the rim of the largest
+  blots can be just a few dots, so there she relies on the caption.
+- Which key makes which entry on the card, the other keys, and the rest of the screen.
 
 ## The code
 | In src/ | What it has |
 |-|-|
 | answer, book, history | An answer, the visible book with its rules, and the summer behind it |
 | objection, puzzle, invent | What a page has against an answer, the check for a second answer, and the generator |
-| volume, novel, prose, voices, keepsake | The printed story, the handwriting and the bookmarks |
+| layout, deduction | How the marks lie in any book, and the proof that the clues settle it |
+| volume, novel, prose, voices, wordings, keepsake | The printed story, the handwriting and the bookmarks |
 | game, card, notebook, keys | The player's state, and what she can do |
-| captions, rebuttal | The clues, in words |
+| clue, captions, rebuttal | What she's told about a page, and the words for it |
 | view, sheet, palette, *_art, *_screen | Drawing |
