@@ -64,6 +64,13 @@ test "any book's rebuttal leaves its marks in view" (number: BookNumber, choice:
   _ = check_rebuttal(edit she, guesses[choice % guesses.size], 24)
 }
 
+test "in a tall window, the banner is on the page that it speaks of, and not on the next" {
+  var she = Player.new(1, (80, 70))
+  shown = she.press("\tbfacde356124\r")
+  (above, below) = shown.cut_text("NOT SO. You had Cleo giving up on page 42")
+  expect above.contains("—Cleo") and below?.contains("· 45 ·") == true
+}
+
 test "no rebuttal's banner reaches the rows that hold the marks" {
   (reader, spiller) = (each(Reader.all), each(Reader.all))
   stain = Stain { liquid: each(Liquid.all), source: 239, reach: 1, spiller }
