@@ -2,7 +2,7 @@
 // own reasoning, so it shows that what the player is told is enough, and that it's true.
 import ./captions { describe, unmarked }
 import ./invent { BookNumber }
-import ./player { Player, right }
+import ./player { Player, beside_page, right }
 
 // A reader is known by their initial. An order, or the bookmarks' owners, is a word of six
 // initials.
@@ -12,15 +12,6 @@ type Fact =
   | bookmark(place: Int, spiller: u8, is_stained: Bool)
 
 data Findings { facts: List<Fact> = [], bookmark_pages: List<Int> = [] }
-
-fn beside_page(line: Str) -> Text {
-  var text = ""
-  for column, char in line.char_list() {
-    if column >= 60 { text.push_char(char) }
-  }
-
-  text.trim()
-}
 
 // Returns the caption of each page, from the first to the last.
 fn read_captions(edit she: Player) -> List<Text> {

@@ -39,6 +39,16 @@ pub fn screen_after(keys: Str) -> Text {
   player.press(keys)
 }
 
+// The part of a screen's line that has the small card or the caption.
+pub fn beside_page(line: Str) -> Text {
+  var text = ""
+  for column, char in line.char_list() {
+    if column >= 60 { text.push_char(char) }
+  }
+
+  text.trim()
+}
+
 // The keys that fill in the card from its top row, and hand it in.
 pub fn keys_for(guess: Answer) -> Text {
   readers = List.filled_by(6, turn => guess.turns.reader_at(turn))

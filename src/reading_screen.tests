@@ -4,7 +4,7 @@ import ./invent { BookNumber }
 import ./keepsake { Keepsake }
 import ./legibility { check_marks, clear_rows }
 import ./objection { Objection }
-import ./player { Player, keys_for }
+import ./player { Player, beside_page, down, keys_for, up }
 import ./rebuttal
 import ./samples { all_clues, answer_of }
 
@@ -62,6 +62,34 @@ test "any book's rebuttal leaves its marks in view" (number: BookNumber, choice:
   var she = Player.new(number)
   guesses = near_misses(she.state.volume.puzzle.truth)
   _ = check_rebuttal(edit she, guesses[choice % guesses.size], 24)
+}
+
+type Rows = Int where 24 <= it <= 100
+type ScrollSteps = Int where -30 <= it <= 30
+
+// Her twin has the same card and looks at the same place, but hasn't handed it in.
+test "in any window, however it's scrolled, a rebuttal covers only the foot of its own page" (
+  rows: Rows,
+  steps: ScrollSteps,
+  choice: u8,
+) {
+  set_time_limit(120s)
+  var she = Player.new(1, (80, rows)), twin = Player.new(1, (80, rows))
+  guesses = near_misses(she.state.volume.puzzle.truth)
+  typed = keys_for(guesses[choice % guesses.size])
+  _ = she.press(typed)
+  _ = twin.press(typed.replace("\r", "\t"))
+  twin.state.open_at(she.state.page_number())
+
+  opened_at = she.state.scroll
+  scrolling = (if steps < 0 { up } else { down }).repeat(steps.abs())
+  (hers, plain) = (she.press(scrolling), twin.press(scrolling))
+  top = 1 + (rows - 2 - page_art.height) / 2 + opened_at - she.state.scroll
+  for row, line in hers.lines() {
+    unmarked = plain.lines()[row]
+    expect line == unmarked or clear_rows <= row - top < page_art.height
+    expect beside_page(line) == beside_page(unmarked)
+  }
 }
 
 test "in a tall window, the banner is on the page that it speaks of, and not on the next" {
