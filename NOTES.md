@@ -28,7 +28,8 @@
   can be told only from the coffee on the bookmarks.
 - Nobody says the same thing twice in one book.
 - What a note says, apart from an apology, is no clue, and nor is what a bookmark is made of.
-- A wrong answer gets the first page that contradicts it. She may try as often as she likes.
+- A wrong answer gets the first page that contradicts it. The rebuttal stays at the foot of that page
+  until she hands in another card. She may try as often as she likes.
 - Nothing is saved. So `q` asks first if an unsolved book has anything on its card or in its notebook.
 - A book's number is any positive 64-bit integer, and a random one is at most 99,999. After a win,
   `n` opens the next number.

@@ -5,8 +5,8 @@ import ./novel
 import ./sheet { Sheet }
 import ./voices
 
-// The rows of a page that are above a rebuttal's banner, in the smallest window.
-pub const clear_rows = 20
+// The rows of a page that are above a rebuttal's banner.
+pub const clear_rows = 19
 
 pub fn plain_rows(art: Sheet) -> List<Text> {
   var frame = Frame.new((art.width, art.height))

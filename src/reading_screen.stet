@@ -1,6 +1,6 @@
 // The open book.
 import shading { srgb }
-import ./book { page_count }
+import ./book { PageNumber, page_count }
 import ./captions
 import ./card_screen
 import ./edge_art
@@ -20,17 +20,6 @@ pub fn draw(edit screen: Sheet, state: Game) {
   screen.paste(0, 1, visible_pages(state, screen.height - 2))
   screen.paste(side_left, 2, card_screen.draw_small(state.card, borrowed, side_width))
   add_caption(edit screen, state, 12)
-  if state.rebuttal is some(shown) and shown.page == state.page_number() {
-    add_banner(edit screen, shown.text)
-  }
-}
-
-// It covers the foot of the page, where no marks are.
-fn add_banner(edit screen: Sheet, text: Str) {
-  lines = wrap("NOT SO. {text}", screen.width - 2)
-  var banner = Sheet.new(screen.width, lines.size, stamp_red)
-  banner.write_lines(1, 0, lines, Pen { color: sheet.cream, is_bold: true })
-  screen.paste(0, screen.height - 1 - banner.height, banner)
 }
 
 fn add_caption(edit screen: Sheet, state: Game, top: Int) {
@@ -51,8 +40,22 @@ fn visible_pages(state: Game, rows: Size) -> Sheet {
   var strip = Sheet.new(page_art.width, rows)
   for number in 1..=page_count {
     top = (number - 1) * page_art.height - state.scroll + (rows - page_art.height) / 2
-    if -page_art.height < top < rows { strip.paste(0, top, page_art.draw(state.volume, number)) }
+    if -page_art.height < top < rows { strip.paste(0, top, draw_page(state, number)) }
   }
 
   strip
+}
+
+fn draw_page(state: Game, number: PageNumber) -> Sheet {
+  var art = page_art.draw(state.volume, number)
+  if state.rebuttal is some(shown) and shown.page == number { add_banner(edit art, shown.text) }
+  art
+}
+
+// It covers the foot of the page, below the notes and the bookmark.
+fn add_banner(edit page: Sheet, text: Str) {
+  lines = wrap("NOT SO. {text}", page.width - 2)
+  var banner = Sheet.new(page.width, lines.size, stamp_red)
+  banner.write_lines(1, 0, lines, Pen { color: sheet.cream, is_bold: true })
+  page.paste(0, page.height - banner.height, banner)
 }

@@ -39,11 +39,12 @@ fn check_rebuttal(edit she: Player, guess: Answer, rows: Int) -> Page {
   shown = she.state.rebuttal else panic("the guess is wrong")
   page = she.state.volume.puzzle.book.page(shown.page)
   top = 1 + (rows - 2 - page_art.height) / 2
-  check_marks(page, lines[top..top + clear_rows].map(line => left_part(line, page_art.width)))
+  on_page = lines[top..top + page_art.height].map(line => left_part(line, page_art.width))
+  check_marks(page, on_page[..clear_rows])
 
-  banner_top = lines.find_where(line => line.contains("NOT SO.")) else panic("it has a banner")
-  expect banner_top >= top + clear_rows
-  expect lines[banner_top..rows - 1].map(line => line.trim()).join(" ") == "NOT SO. {shown.text}"
+  banner_top = on_page.find_where(line => line.contains("NOT SO.")) else panic("it has a banner")
+  expect banner_top >= clear_rows
+  expect on_page[banner_top..].map(line => line.trim()).join(" ") == "NOT SO. {shown.text}"
   page
 }
 
@@ -112,9 +113,9 @@ test "no rebuttal's banner reaches the rows that hold the marks" {
   for reason in reasons {
     for order in ["abcdef", "fedcba"] {
       text = rebuttal.explain(reason, answer_of(order, order), [234, 235, 236, 237, 238, 239])
-      var screen = Sheet.new(80, 24)
-      add_banner(edit screen, text)
-      expect legibility.plain_rows(screen).first_items(1 + clear_rows).all(row => row.is_blank())
+      var art = Sheet.new(page_art.width, page_art.height)
+      add_banner(edit art, text)
+      expect legibility.plain_rows(art).first_items(clear_rows).all(row => row.is_blank())
     }
   }
 }
