@@ -155,6 +155,13 @@ test "q asks first only if there's work to lose" {
   }
 }
 
+test "q asks first in a window that's too small, too" {
+  var she = Player.new()
+  _ = she.press("j")
+  she.session.resize((79, 24))
+  expect she.press("q").contains("Press q again") and not she.session.has_quit()
+}
+
 const any_keys = [
   "\t",
   "\r",
