@@ -193,3 +193,34 @@ test "no keys break the screen" (choices: List<u8>) {
     expect she.press(any_keys[choice % any_keys.size]).contains("q quit")
   }
 }
+
+type Presses = List<u8> where it.size <= 8
+type Columns = Int where 10 <= it <= 100
+type Rows = Int where 1 <= it <= 30
+
+// She has something in her notebook, and has then pressed these of `any_keys`.
+fn at_work(presses: Presses) -> Player {
+  var she = Player.new()
+  _ = she.press("j" + presses.map(choice => any_keys[choice % any_keys.size]).join(""))
+  she
+}
+
+// A window that can't hold all of the question is filled with its beginning.
+fn asks_to_quit(shown: Str) -> Bool {
+  question = "Your card and notebook aren't kept. Press q again to quit, or any key to stay."
+  words = shown.words().list().join(" ")
+  words.contains(question)
+    or (question.starts_with(words) and shown.split('\n').all(line => not line.is_blank()))
+}
+
+test "on any screen and in any window, q loses no work until she has seen the question" (
+  presses: Presses,
+  size: (Columns, Rows),
+) {
+  var she = at_work(presses)
+  if not she.state.has_work_to_lose() { return }
+  she.session.resize(size)
+  expect asks_to_quit(she.press("q")) and not she.session.has_quit()
+  _ = she.press("q")
+  expect she.session.has_quit()
+}
