@@ -8,6 +8,7 @@ import ./edge_screen
 import ./ending_screen
 import ./game { Game }
 import ./keys
+import ./novel { wrap }
 import ./reading_screen
 import ./rules_screen
 import ./sheet { Pen, Sheet }
@@ -15,6 +16,9 @@ import ./sheet { Pen, Sheet }
 const columns = 80
 const min_rows = 24
 const loan_time = 1200ms
+
+const quit_question =
+  "Your card and notebook aren't kept. Press q again to quit, or any key to stay."
 
 // This runs again after every key, so the state changes only inside a handler.
 pub fn show(edit state: Game, support: ColorSupport) {
@@ -46,8 +50,7 @@ fn ask_to_quit(edit state: Game) {
 
 fn add_footer(edit screen: Sheet, state: Game) {
   if state.is_confirming_quit {
-    warning = "Your card and notebook aren't kept. Press q again to quit, or any key to stay."
-    screen.write(1, screen.height - 1, warning, Pen { color: sheet.chalk, is_bold: true })
+    screen.write(1, screen.height - 1, quit_question, Pen { color: sheet.chalk, is_bold: true })
   } else {
     screen.write(1, screen.height - 1, keys.help(state.screen), Pen { color: sheet.dim_chalk })
   }
@@ -55,7 +58,13 @@ fn add_footer(edit screen: Sheet, state: Game) {
 
 fn draw(edit frame: Frame, state: Game, support: ColorSupport) {
   if frame.columns < columns or frame.rows < min_rows {
-    frame.put(0, 0, "Needs a {columns}x{min_rows} window.", Style {})
+    notice = if state.is_confirming_quit {
+      quit_question
+    } else {
+      "Needs a {columns}x{min_rows} window."
+    }
+
+    for row, line in wrap(notice, frame.columns) { frame.put(0, row, line, Style {}) }
     return
   }
 
