@@ -224,3 +224,12 @@ test "on any screen and in any window, q loses no work until she has seen the qu
   _ = she.press("q")
   expect she.session.has_quit()
 }
+
+test "what she types in a window that's too small doesn't change her card, or hand it in" {
+  var she = Player.new()
+  before = she.press("\tbfacde356124")
+  she.session.resize((70, 24))
+  _ = she.press("fed\r")
+  she.session.resize((80, 24))
+  expect she.press("") == before and she.state.attempts == 0
+}
