@@ -12,6 +12,8 @@ pub const left = "\x1b[D"
 pub const home = "\x1b[H"
 pub const end = "\x1b[F"
 pub const page_down = "\x1b[6~"
+pub const wheel_up = "\x1b[<64;5;5M"
+pub const wheel_down = "\x1b[<65;5;5M"
 
 pub data Player { state: Game, session: ui.Session }
 

@@ -1,7 +1,9 @@
 import ./answer { Answer }
 import ./captions
 import ./edge_art
-import ./player { Player, down, end, home, keys_for, left, page_down, right, screen_after, up }
+import ./player {
+  Player, down, end, home, keys_for, left, page_down, right, screen_after, up, wheel_down, wheel_up,
+}
 
 test "the arrows turn the pages, as far as the covers" {
   expect screen_after("").contains("CHAPTER 1")
@@ -185,6 +187,8 @@ const any_keys = [
   home,
   end,
   page_down,
+  wheel_up,
+  wheel_down,
 ]
 
 test "no keys break the screen" (choices: List<u8>) {
@@ -198,10 +202,14 @@ type Presses = List<u8> where it.size <= 8
 type Columns = Int where 10 <= it <= 100
 type Rows = Int where 1 <= it <= 30
 
+fn keys_of(presses: Presses) -> Text {
+  presses.map(choice => any_keys[choice % any_keys.size]).join("")
+}
+
 // She has something in her notebook, and has then pressed these of `any_keys`.
 fn at_work(presses: Presses) -> Player {
   var she = Player.new()
-  _ = she.press("j" + presses.map(choice => any_keys[choice % any_keys.size]).join(""))
+  _ = she.press("j" + keys_of(presses))
   she
 }
 
@@ -232,4 +240,17 @@ test "what she types in a window that's too small doesn't change her card, or ha
   _ = she.press("fed\r")
   she.session.resize((80, 24))
   expect she.press("") == before and she.state.attempts == 0
+}
+
+test "keys work in any window that shows the game, and change nothing in one that doesn't" (
+  presses: Presses,
+  later: Presses,
+  size: (Columns, Rows),
+) {
+  var she = at_work(presses), twin = at_work(presses)
+  she.session.resize(size)
+  is_shown = she.press(keys_of(later) + "\t").contains("q quit")
+  expect is_shown == (size.0 >= 80 and size.1 >= 24)
+  if is_shown { _ = twin.press(keys_of(later) + "\t") }
+  expect she.state == twin.state
 }
