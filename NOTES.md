@@ -31,6 +31,7 @@
 - A wrong answer gets the first page that contradicts it. The rebuttal stays at the foot of that page
   until she hands in another card. She may try as often as she likes.
 - Nothing is saved. So `q` asks first if an unsolved book has anything on its card or in its notebook.
+- In a window under 80 by 24, the game waits. She can quit, but no key plays it.
 - A book's number is any positive 64-bit integer, and a random one is at most 99,999. After a win,
   `n` opens the next number.
 - A terminal with only 16 colors gets none.

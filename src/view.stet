@@ -22,17 +22,26 @@ const quit_question =
 
 // This runs again after every key, so the state changes only inside a handler.
 pub fn show(edit state: Game, support: ColorSupport) {
-  ui.on_event(event => handle(edit state, event))
+  ui.with_size((width, height) => {
+    has_room = width >= columns and height >= min_rows
+    ui.on_event(event => handle(edit state, event, has_room))
+    if has_room {
+      ui.canvas((edit frame) => draw(edit frame, state, support))
+    } else {
+      ui.canvas((edit frame) => draw_notice(edit frame, state))
+    }
+  })
+
   is_replaying = state.screen is :ending and state.loans_replayed < answer.reader_count
   if is_replaying and ui.every("replay", loan_time) { state.replay_next_loan() }
-  ui.canvas((edit frame) => draw(edit frame, state, support))
 }
 
 // Returns false for what the library should handle, such as Ctrl-C.
-fn handle(edit state: Game, event: Event) -> Bool {
+fn handle(edit state: Game, event: Event, has_room: Bool) -> Bool {
   match event {
     :key(:char('q'), :plain) => ask_to_quit(edit state)
     :key(_, :plain) if state.is_confirming_quit => state.is_confirming_quit = false
+    _ if not has_room => return false
     :key(key, :plain) => keys.press(edit state, key)
     :mouse(mouse) if mouse.act is :scroll_up => keys.press(edit state, :up)
     :mouse(mouse) if mouse.act is :scroll_down => keys.press(edit state, :down)
@@ -56,18 +65,18 @@ fn add_footer(edit screen: Sheet, state: Game) {
   }
 }
 
-fn draw(edit frame: Frame, state: Game, support: ColorSupport) {
-  if frame.columns < columns or frame.rows < min_rows {
-    notice = if state.is_confirming_quit {
-      quit_question
-    } else {
-      "Needs a {columns}x{min_rows} window."
-    }
-
-    for row, line in wrap(notice, frame.columns) { frame.put(0, row, line, Style {}) }
-    return
+// This stands in for the game in a window that's too small.
+fn draw_notice(edit frame: Frame, state: Game) {
+  notice = if state.is_confirming_quit {
+    quit_question
+  } else {
+    "Needs a {columns}x{min_rows} window."
   }
 
+  for row, line in wrap(notice, frame.columns) { frame.put(0, row, line, Style {}) }
+}
+
+fn draw(edit frame: Frame, state: Game, support: ColorSupport) {
   var screen = Sheet.new(columns, frame.rows), whole = Sheet.new(frame.columns, frame.rows)
   match state.screen {
     :rules => rules_screen.draw(edit screen)
