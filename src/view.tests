@@ -254,3 +254,9 @@ test "keys work in any window that shows the game, and change nothing in one tha
   if is_shown { _ = twin.press(keys_of(later) + "\t") }
   expect she.state == twin.state
 }
+
+test "the wheel answers q's question, so a later stray q asks again" {
+  var she = Player.new()
+  _ = she.press("jq" + wheel_down.repeat(20) + "q")
+  expect not she.session.has_quit()
+}
