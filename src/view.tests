@@ -260,3 +260,11 @@ test "the wheel answers q's question, so a later stray q asks again" {
   _ = she.press("jq" + wheel_down.repeat(20) + "q")
   expect not she.session.has_quit()
 }
+
+test "the wheel does just what the arrows do, on any screen and after q" (presses: Presses) {
+  (wheel, arrow) = each((wheel_up, up), (wheel_down, down))
+  before = each("", "q")
+  var she = at_work(presses), twin = at_work(presses)
+  expect she.press(before + wheel) == twin.press(before + arrow)
+  expect she.state == twin.state
+}
