@@ -1,7 +1,7 @@
 // Joins the game to the terminal.
 import colors { ColorSupport }
 import extra/term_ui as ui
-import extra/tui { Event, Frame, Style }
+import extra/tui { Event, Frame, Key, Style }
 import ./answer
 import ./card_screen
 import ./edge_screen
@@ -38,17 +38,26 @@ pub fn show(edit state: Game, support: ColorSupport) {
 
 // Returns false for what the library should handle, such as Ctrl-C.
 fn handle(edit state: Game, event: Event, has_room: Bool) -> Bool {
-  match event {
-    :key(:char('q'), :plain) => ask_to_quit(edit state)
-    :key(_, :plain) if state.is_confirming_quit => state.is_confirming_quit = false
-    _ if not has_room => return false
-    :key(key, :plain) => keys.press(edit state, key)
-    :mouse(mouse) if mouse.act is :scroll_up => keys.press(edit state, :up)
-    :mouse(mouse) if mouse.act is :scroll_down => keys.press(edit state, :down)
-    else => return false
+  key = key_of(event) else return false
+  if key == :char('q') {
+    ask_to_quit(edit state)
+  } else if state.is_confirming_quit {
+    state.is_confirming_quit = false
+  } else if has_room {
+    keys.press(edit state, key)
   }
 
   true
+}
+
+// The wheel counts as the arrows.
+fn key_of(event: Event) -> Key? {
+  match event {
+    :key(key, :plain) => key
+    :mouse(mouse) if mouse.act is :scroll_up => :up
+    :mouse(mouse) if mouse.act is :scroll_down => :down
+    else => none
+  }
 }
 
 // q is next to a, 1 and Tab, which she presses all the time on the card.
