@@ -46,7 +46,7 @@ of a book by `explains` in src/book.stet, and of the clues alone in src/deductio
 
 **The card**
 - Everyone is on it once, and no two share a bookmark. A borrower or a bookmark goes on the pencil's
-  row, and the answer that's handed in is what the rows say.
+  row, and the other borrowers keep their order. The answer that's handed in is what the rows say.
 - Enter on a card with the true answer wins. No other key or card does, and the ending can't be
   seen before that.
 - Any other full card opens the book at the first page that it can't explain. The rebuttal is made

@@ -28,6 +28,12 @@ pub spec fn Card.says(self, guess: Answer) -> Bool {
   }
 }
 
+spec fn Card.is_above(self, first: Reader, second: Reader) -> Bool {
+  any row in 0..reader_count {
+    @entries[row].reader == second and any above in 0..row { @entries[above].reader == first }
+  }
+}
+
 pub fn Card.new() -> Card {
   claim every entry in result.entries { entry.bookmark is none }
 
@@ -43,6 +49,13 @@ pub fn Card.enter_reader(edit self, reader: Reader) {
   claim never panics
   claim @entries[old @row].reader == reader and @row == (old @row + 1) % reader_count
   claim every entry in old @entries { @entries.has(entry) }
+  claim every first: Reader {
+    every second: Reader {
+      if first != reader and second != reader {
+        @is_above(first, second) == (old self).is_above(first, second)
+      }
+    }
+  }
 
   from = @entries.find_where(entry => entry.reader == reader) else panic("everyone is on the card")
   for at in from..@row {
