@@ -15,7 +15,10 @@ pub type Puzzle { pub readonly book: Book, pub readonly truth: Answer }
 
 // Returns none if the summer's marks leave more than one answer open.
 pub fn Puzzle.of(summer: History) -> Puzzle? {
-  claim if result is some(puzzle) { puzzle.truth == summer.truth }
+  claim if result is some(puzzle) {
+    puzzle.truth == summer.truth and puzzle.book == summer.book()
+  }
+
   claim if result is some(puzzle) {
     every stain: Stain { puzzle.book.has_stain(stain) == summer.spills.has(stain) }
   }
