@@ -47,8 +47,8 @@ of a book by `explains` in src/book.stet, and of the clues alone in src/deductio
 **The card**
 - Everyone is on it once, and no two share a bookmark. A borrower or a bookmark goes on the pencil's
   row, and the other borrowers keep their order. The answer that's handed in is what the rows say.
-- Enter on a card with the true answer wins. No other key or card does, and the ending can't be
-  seen before that.
+- Of the keys that reach the game, Enter on a card with the true answer wins. No other key or card
+  does, and the ending can't be seen before that.
 - Any other full card opens the book at the first page that it can't explain. The rebuttal is made
   from marks that are on that page, and that the card gets wrong.
 
@@ -68,6 +68,8 @@ A book that fails either check is thrown away as it's made, and it's proved that
 - That the marks are drawn, show without color, and stay clear of a rebuttal's banner. This is tried
   on generated books, and on every blot, keepsake and reply. Without color, the rim of the largest
   blots can be just a few dots, so there she relies on the caption.
+- That the banner covers only the foot of its own page, in any window and however she scrolls.
+- That the terminal's keys and wheel reach the game, and that `q` asks before any work is lost.
 - Which key makes which entry on the card, the other keys, and the rest of the screen.
 
 ## The code
