@@ -1,20 +1,7 @@
 # Notes
 
 ## Open questions about the spec
-- The spec promises one order, but she also has to name where each borrower gave up. We take it that
-  the clues have to settle those pages too. So each borrower leaves one unsigned bookmark on the page
-  where they stopped, and she works out whose is whose.
-- The spec doesn't say how she can tell whose stain is whose. Here, whoever spills something owns up
-  in a signed note, on the page where it landed.
-- Should a large blot be bolder without color? Only its rim is drawn, and the print and the page's
-  edges hide most of that. So the page where a spill landed can look less stained than the pages
-  around it, though the slip says to follow a spill to where it's biggest. For now she relies on the
-  caption. Drawing the rim along the page's edge would help, and would change how every blot looks.
-- Should a borrower stay on the row where she put them? Here the card is a list, so putting Bram 3rd
-  and then moving Ada from 1st to 6th leaves Bram 2nd. Swapping two rows would leave Bram alone, but
-  would break up an order that she has worked out.
-- Should there be a key that goes back to the ending? Once she leaves it, by Tab or `?`, she gets to
-  the next book only by handing in the true answer again.
+None.
 
 ## Rules that must always hold
 1. Every mark follows from one hidden history, so no page ever contradicts the true answer.
@@ -23,9 +10,15 @@
 4. The clues allow exactly one answer: one order of borrowers, and one last page for each.
 5. The right answer is accepted, and a wrong one is met with a page that really contradicts it.
 6. Every clue that the answer depends on can be seen on the screen, even without color.
+7. Every hint is true, and a step follows from just the pages and marks that it names.
+8. In every book, from any worksheet, hints alone end with it full and true.
+9. Until she asks for a hint or hands in the card, the worksheet gives away nothing that the
+   captions don't.
 
 ## Other rules
 - A book has 240 pages, and nobody finishes it. The same six people borrow every book.
+- Each borrower leaves one unsigned bookmark on the page where they stopped.
+- Whoever spills something owns up in a signed note, on the page where it landed.
 - A bookmark goes in last, so its owner's own coffee never stains it. Nor does a spill spoil its
   spiller's own notes.
 - Coffee browns earlier ink and stains earlier bookmarks. Seawater blurs earlier ink, and leaves no
@@ -37,11 +30,43 @@
   bookmarks, can be told only from the coffee on the bookmarks.
 - Nobody says the same thing twice in one book.
 - What a note says, apart from an apology, is no clue, and nor is what a bookmark is made of.
+- The card is a list, so moving a borrower to a row shifts those in between.
 - A wrong answer gets the first page that contradicts it. The rebuttal stays at the foot of that page
   until she hands in another card. She may try as often as she likes.
-- Nothing is saved. So `q` asks first if an unsolved book has anything on its card or in its notebook.
-  The key or turn of the wheel that answers it does nothing else. Ctrl-C doesn't ask.
+- Closing the rules returns her to the screen that she came from, even the ending. Once she leaves
+  the ending for the book, she gets back to it only by handing in the true answer again.
+- Nothing is saved. So `q` asks first if an unsolved book has anything on its card, in its notebook
+  or on its worksheet. The key or turn of the wheel that answers it does nothing else. Ctrl-C
+  doesn't ask.
 - In a window under 80 by 24, the game waits. She can quit, but no key plays it.
 - A book's number is any positive 64-bit integer, and a random one is at most 99,999. At the ending,
   `n` opens the next number.
-- A terminal with only 16 colors gets none.
+- A terminal with only 16 colors gets none. Without color, only a blot's rim is drawn.
+
+### The worksheet
+- It opens from the book, the edge or the card, and closes to the same place. It shows the open
+  page's caption, the meaning of the square under the cursor, and two grids in alphabetical order.
+- In the order grid, row Ada, column Bram means that Ada had the book sometime before Bram. The
+  diagonal takes no mark. In the other, row Ada, column 3 means that bookmark 3 is Ada's.
+- Marking an order square gives its mirror the opposite mark, and erasing clears both. Nothing else
+  fills itself in, and her marks are judged only when she asks for a hint.
+- The cursor runs across both grids, and wraps around at their edges.
+- The worksheet and the card never change each other. A new book has an empty worksheet.
+
+### Hints
+- If any mark is untrue, a hint names and erases the first (order grid first, row by row), and tells
+  nothing more. Otherwise it takes one step, of the first kind that can fill an empty square. Within
+  a kind, the lowest page goes first.
+  1. The notes on one page put one borrower before another.
+  2. A borrower's furthest note rules out all the earlier bookmarks.
+  3. Marks combine: A before B and B before C, or each bookmark has one owner and each borrower one
+     bookmark.
+  4. A bookmark in coffee, with any marks needed, rules out an owner, or puts its owner before or
+     after the spiller.
+- A hint highlights the squares that it changed. It names every page and mark that it rests on,
+  including the apology that tells whose stain it is. Its marks are hers to change.
+- It stays until the next hint, or until she changes a mark. A key that leaves the marks as they
+  were doesn't dismiss it. Meanwhile Enter opens the book at its clue's page, if it has one.
+- On a full, true worksheet, a hint says to fill in the card.
+- The ending gives the number of hints, if there were any. Corrections count. Being told to fill in
+  the card doesn't, and nor does a hint after solving. A new book starts from none.
