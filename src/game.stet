@@ -19,6 +19,7 @@ pub data Rebuttal { page: PageNumber, text: Text }
 pub type Game {
   pub readonly volume: Frozen<Volume>,
   pub readonly screen: Screen = :rules,
+  behind_rules: Screen = :reading,
   pub card: Card = Card.new(),
   pub notebook: Notebook = Notebook.new(),
   pub readonly attempts: Size = 0,
@@ -31,7 +32,7 @@ pub type Game {
 }
   claim @scroll <= max_scroll
   // The ending gives the answer away.
-  claim if @screen is :ending { @is_solved }
+  claim if @screen is :ending or @behind_rules is :ending { @is_solved }
 
 pub fn Game.new(number: BookNumber) -> Game { Game { volume: Frozen.of(Volume.new(number)) } }
 
@@ -40,6 +41,10 @@ pub fn Game.show(edit self, screen: Screen) {
 
   @screen = screen
 }
+
+pub fn Game.open_rules(edit self) { (@behind_rules, @screen) = (@screen, :rules) }
+
+pub fn Game.close_rules(edit self) { @screen = @behind_rules }
 
 pub fn Game.has_work_to_lose(self) -> Bool {
   not @is_solved and (@card.entries != Card.new().entries or not @notebook.pages.is_empty())

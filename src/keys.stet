@@ -5,7 +5,7 @@ import ./book
 import ./game { Game, Screen }
 
 pub table help(screen: Screen) -> Str {
-  :rules   => "Press any key to open the book. ? brings these rules back, and q quits."
+  :rules   => "Press any key to go on. ? brings these rules back, and q quits."
   :reading => "←→ turn  ↑↓ scroll  n/p next mark  j jot  z zoom  Tab card  ? rules  q quit"
   :edge    => "←→ move  n/p next mark  j jot  z open here  Tab card  ? rules  q quit"
   :card    => "↑↓ row  a-f borrower  1-6 bookmark  x erase  Enter hand in  Tab book  q quit"
@@ -27,9 +27,9 @@ pub fn press(edit state: Game, key: Key) {
         and (old state.card).says(old state.volume.puzzle.truth))
   }
 
-  if key == :char('?') and state.screen is not :rules { return state.show(:rules) }
+  if key == :char('?') and state.screen is not :rules { return state.open_rules() }
   match state.screen {
-    :rules => state.show(:reading)
+    :rules => state.close_rules()
     :reading => press_while_reading(edit state, key)
     :edge => press_at_edge(edit state, key)
     :card => press_on_card(edit state, key)

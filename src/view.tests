@@ -139,6 +139,18 @@ test "? shows all of the rules, and she comes back to the same page" {
   expect screen_after(right + "??") == screen_after(right)
 }
 
+test "closing the rules returns her to the screen that she came from" {
+  win = keys_for(Player.new().state.volume.puzzle.truth)
+  there = each("", "z", "\t", win)
+  expect screen_after(there + "?").contains("one answer.")
+  expect screen_after(there + "?" + each(" ", "?", "\t", "n")) == screen_after(there)
+}
+
+test "a new book's rules close to its first page, and not to the last book's ending" {
+  var she = Player.new()
+  expect she.press(keys_for(she.state.volume.puzzle.truth) + "? n ").contains("PAGE 1 OF 240")
+}
+
 test "q asks first only if there's work to lose" {
   win = keys_for(Player.new().state.volume.puzzle.truth)
   cases: List<(Text, Bool)> = [
