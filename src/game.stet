@@ -8,10 +8,11 @@ import ./objection { Objection }
 import ./page_art
 import ./rebuttal
 import ./volume { Volume }
+import ./worksheet { Cursor, Worksheet }
 
 const max_scroll = (page_count - 1) * page_art.height
 
-pub type Screen = rules | reading | edge | card | ending
+pub type Screen = rules | reading | edge | card | worksheet | ending
 
 // Why her last answer was wrong. It's shown whenever its page is.
 pub data Rebuttal { page: PageNumber, text: Text }
@@ -20,8 +21,11 @@ pub type Game {
   pub readonly volume: Frozen<Volume>,
   pub readonly screen: Screen = :rules,
   behind_rules: Screen = :reading,
+  behind_worksheet: Screen = :reading,
   pub card: Card = Card.new(),
   pub notebook: Notebook = Notebook.new(),
+  pub readonly worksheet: Worksheet = Worksheet.new(),
+  pub cursor: Cursor = Cursor {},
   pub readonly attempts: Size = 0,
   pub readonly is_solved: Bool = false,
   pub readonly rebuttal: Rebuttal? = none,
@@ -33,6 +37,7 @@ pub type Game {
   claim @scroll <= max_scroll
   // The ending gives the answer away.
   claim if @screen is :ending or @behind_rules is :ending { @is_solved }
+  claim @behind_worksheet is :reading | :edge | :card
 
 pub fn Game.new(number: BookNumber) -> Game { Game { volume: Frozen.of(Volume.new(number)) } }
 
@@ -45,6 +50,14 @@ pub fn Game.show(edit self, screen: Screen) {
 pub fn Game.open_rules(edit self) { (@behind_rules, @screen) = (@screen, :rules) }
 
 pub fn Game.close_rules(edit self) { @screen = @behind_rules }
+
+pub fn Game.open_worksheet(edit self) {
+  proved require @screen is :reading | :edge | :card
+
+  (@behind_worksheet, @screen) = (@screen, :worksheet)
+}
+
+pub fn Game.close_worksheet(edit self) { @screen = @behind_worksheet }
 
 pub fn Game.has_work_to_lose(self) -> Bool {
   not @is_solved and (@card.entries != Card.new().entries or not @notebook.pages.is_empty())
@@ -78,6 +91,9 @@ pub fn Game.previous_mark(edit self) {
     @open_at(found.number)
   }
 }
+
+// Marks the square under the cursor, or erases it if `mark` is none.
+pub fn Game.mark_square(edit self, mark: Bool?) { @worksheet.set(@cursor.square(), mark) }
 
 // Does nothing until the card is full.
 pub fn Game.hand_in(edit self) {

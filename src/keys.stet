@@ -5,11 +5,12 @@ import ./book
 import ./game { Game, Screen }
 
 pub table help(screen: Screen) -> Str {
-  :rules   => "Press any key to go on. ? brings these rules back, and q quits."
-  :reading => "←→ turn  ↑↓ scroll  n/p next mark  j jot  z zoom  Tab card  ? rules  q quit"
-  :edge    => "←→ move  n/p next mark  j jot  z open here  Tab card  ? rules  q quit"
-  :card    => "↑↓ row  a-f borrower  1-6 bookmark  x erase  Enter hand in  Tab book  q quit"
-  :ending  => "n another book  Tab back to this one  q quit"
+  :rules     => "Press any key to go on. ? brings these rules back, and q quits."
+  :reading   => "←→ turn  ↑↓ scroll  n/p mark  j jot  z zoom  w sheet  Tab card  ? rules  q quit"
+  :edge      => "←→ move  n/p next mark  j jot  z open here  w sheet  Tab card  ? rules  q quit"
+  :card      => "↑↓ row  a-f who  1-6 where  x erase  Enter hand in  w sheet  Tab book  q quit"
+  :worksheet => "←→↑↓ move  o yes  x no  Space erase  w back  ? rules  q quit"
+  :ending    => "n another book  Tab back to this one  q quit"
 }
 
 const scroll_step = 2
@@ -33,6 +34,7 @@ pub fn press(edit state: Game, key: Key) {
     :reading => press_while_reading(edit state, key)
     :edge => press_at_edge(edit state, key)
     :card => press_on_card(edit state, key)
+    :worksheet => press_on_worksheet(edit state, key)
     :ending => press_at_ending(edit state, key)
   }
 }
@@ -69,6 +71,7 @@ fn leaf_through(edit state: Game, key: Key) {
     :char('n') => state.next_mark()
     :char('p') => state.previous_mark()
     :char('j') => state.notebook.toggle(state.page_number())
+    :char('w') => state.open_worksheet()
     :tab => state.show(:card)
     else => {}
   }
@@ -86,7 +89,22 @@ fn press_on_card(edit state: Game, key: Key) {
     :left | :page_up => state.notebook.turn_leaves(-1)
     :right | :page_down => state.notebook.turn_leaves(1)
     :enter => state.hand_in()
+    :char('w') => state.open_worksheet()
     :tab | :escape => state.show(:reading)
+    else => {}
+  }
+}
+
+fn press_on_worksheet(edit state: Game, key: Key) {
+  match key {
+    :up => state.cursor.move(0, -1)
+    :down => state.cursor.move(0, 1)
+    :left => state.cursor.move(-1, 0)
+    :right => state.cursor.move(1, 0)
+    :char('o') => state.mark_square(true)
+    :char('x') => state.mark_square(false)
+    :char(' ') => state.mark_square(none)
+    :char('w') | :escape => state.close_worksheet()
     else => {}
   }
 }

@@ -4,6 +4,7 @@ import extra/tui { Frame }
 import ./answer { Answer }
 import ./game { Game }
 import ./view
+import ./worksheet { Cursor, Square }
 
 pub const up = "\x1b[A"
 pub const down = "\x1b[B"
@@ -11,6 +12,7 @@ pub const right = "\x1b[C"
 pub const left = "\x1b[D"
 pub const home = "\x1b[H"
 pub const end = "\x1b[F"
+pub const escape = "\x1b"
 pub const page_down = "\x1b[6~"
 pub const wheel_up = "\x1b[<64;5;5M"
 pub const wheel_down = "\x1b[<65;5;5M"
@@ -63,3 +65,33 @@ pub fn Player.wait(edit self, time: Duration) -> Text {
   @session.advance(time)
   @frame().text()
 }
+
+// On the worksheet, moves the cursor to a square and presses a key there.
+pub fn Player.mark(edit self, square: Square, key: Str) -> Text {
+  target = match square {
+    :order(first, second) => Cursor { row: Int(first), column: Int(second) }
+    :bookmark(owner, place) => Cursor { row: Int(owner), column: 6 + place }
+  }
+
+  across = right.repeat((target.column - @state.cursor.column).floor_mod(12))
+  @press(across + down.repeat((target.row - @state.cursor.row).floor_mod(6)) + key)
+}
+
+// The worksheet's rows as the screen shows them, with a character for each square, as in
+// "-o.... ..x...". The diagonal is a dash.
+pub fn grids(shown: Str) -> List<Text> {
+  shown.lines()[7..13].map(line => {
+    chars = line.replace("·", ".").replace("\\", "-").char_list()
+    squares = [10, 49].map(first => List.filled_by(6, at => "{chars[first + 5 * at]}").join(""))
+    squares.join(" ")
+  })
+}
+
+pub const empty_grids: List<Text> = [
+  "-..... ......",
+  ".-.... ......",
+  "..-... ......",
+  "...-.. ......",
+  "....-. ......",
+  ".....- ......",
+]

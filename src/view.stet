@@ -12,6 +12,7 @@ import ./novel { wrap }
 import ./reading_screen
 import ./rules_screen
 import ./sheet { Pen, Sheet }
+import ./worksheet_screen
 
 const columns = 80
 const min_rows = 24
@@ -92,6 +93,7 @@ fn draw(edit frame: Frame, state: Game, support: ColorSupport) {
     :reading => reading_screen.draw(edit screen, state)
     :card => card_screen.draw(edit screen, state)
     :edge => edge_screen.draw(edit screen, state)
+    :worksheet => worksheet_screen.draw(edit screen, state)
     :ending => ending_screen.draw(edit screen, state)
   }
 

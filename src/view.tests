@@ -141,7 +141,7 @@ test "? shows all of the rules, and she comes back to the same page" {
 
 test "closing the rules returns her to the screen that she came from" {
   win = keys_for(Player.new().state.volume.puzzle.truth)
-  there = each("", "z", "\t", win)
+  there = each("", "z", "\t", "w", win)
   expect screen_after(there + "?").contains("one answer.")
   expect screen_after(there + "?" + each(" ", "?", "\t", "n")) == screen_after(there)
 }
@@ -185,6 +185,10 @@ const any_keys = [
   "p",
   "?",
   "x",
+  "w",
+  "wo",
+  "o",
+  " ",
   "a",
   "f",
   "1",
