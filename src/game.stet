@@ -60,7 +60,8 @@ pub fn Game.open_worksheet(edit self) {
 pub fn Game.close_worksheet(edit self) { @screen = @behind_worksheet }
 
 pub fn Game.has_work_to_lose(self) -> Bool {
-  not @is_solved and (@card.entries != Card.new().entries or not @notebook.pages.is_empty())
+  if @is_solved { return false }
+  @card.entries != Card.new().entries or not @notebook.pages.is_empty() or @worksheet.has_marks()
 }
 
 // The page that's most in view.

@@ -18,9 +18,6 @@ const columns = 80
 const min_rows = 24
 const loan_time = 1200ms
 
-const quit_question =
-  "Your card and notebook aren't kept. Press q again to quit, or any key to stay."
-
 // This runs again after every key, so the state changes only inside a handler.
 pub fn show(edit state: Game, support: ColorSupport) {
   ui.with_size((width, height) => {
@@ -67,9 +64,18 @@ fn ask_to_quit(edit state: Game) {
   state.is_confirming_quit = true
 }
 
+// The footer has no room to name all three.
+fn quit_question(state: Game) -> Text {
+  work = if state.worksheet.has_marks() { "worksheet and card" } else { "card and notebook" }
+  "Your {work} aren't kept. Press q again to quit, or any key to stay."
+}
+
 fn add_footer(edit screen: Sheet, state: Game) {
   if state.is_confirming_quit {
-    screen.write(1, screen.height - 1, quit_question, Pen { color: sheet.chalk, is_bold: true })
+    screen.write(1, screen.height - 1, quit_question(state), Pen {
+      color: sheet.chalk,
+      is_bold: true,
+    })
   } else {
     screen.write(1, screen.height - 1, keys.help(state.screen), Pen { color: sheet.dim_chalk })
   }
@@ -78,7 +84,7 @@ fn add_footer(edit screen: Sheet, state: Game) {
 // This stands in for the game in a window that's too small.
 fn draw_notice(edit frame: Frame, state: Game) {
   notice = if state.is_confirming_quit {
-    quit_question
+    quit_question(state)
   } else {
     "Needs a {columns}x{min_rows} window."
   }

@@ -160,6 +160,12 @@ test "q asks first only if there's work to lose" {
     ("jqq", true),
     ("jq q", false),
     (win + "q", true),
+    ("w" + down + "q", true),
+    ("woq", false),
+    ("w" + left + left + "xwq", false),
+    ("wo q", true),
+    ("wow" + win + "q", true),
+    (win + "\twoq", true),
   ]
   for (typed, quits) in cases {
     var she = Player.new()
@@ -167,6 +173,10 @@ test "q asks first only if there's work to lose" {
     expect she.session.has_quit() == quits
     expect quits or shown.contains("Press q again")
   }
+}
+
+test "q's question names the worksheet if that has a mark" {
+  expect asks_to_quit(screen_after("woq"), "worksheet and card")
 }
 
 test "q asks first in a window that's too small, too" {
@@ -230,8 +240,8 @@ fn at_work(presses: Presses) -> Player {
 }
 
 // A window that can't hold all of the question is filled with its beginning.
-fn asks_to_quit(shown: Str) -> Bool {
-  question = "Your card and notebook aren't kept. Press q again to quit, or any key to stay."
+fn asks_to_quit(shown: Str, work: Str) -> Bool {
+  question = "Your {work} aren't kept. Press q again to quit, or any key to stay."
   words = shown.words().list().join(" ")
   words.contains(question)
     or (question.starts_with(words) and shown.split('\n').all(line => not line.is_blank()))
@@ -244,7 +254,8 @@ test "on any screen and in any window, q loses no work until she has seen the qu
   var she = at_work(presses)
   if not she.state.has_work_to_lose() { return }
   she.session.resize(size)
-  expect asks_to_quit(she.press("q")) and not she.session.has_quit()
+  work = if she.state.worksheet.has_marks() { "worksheet and card" } else { "card and notebook" }
+  expect asks_to_quit(she.press("q"), work) and not she.session.has_quit()
   _ = she.press("q")
   expect she.session.has_quit()
 }

@@ -40,6 +40,8 @@ pub fn Worksheet.at(self, square: Square) -> Bool? {
   }
 }
 
+pub fn Worksheet.has_marks(self) -> Bool { self != Worksheet.new() }
+
 // Marks a square, or erases it if `mark` is none.
 pub fn Worksheet.set(edit self, square: Square, mark: Bool?) {
   claim @at(square) == if square.takes_mark() { mark } else { none }
