@@ -14,6 +14,8 @@ pub table Reader | title: Str {
 // A position among six: a turn with the book, or a bookmark counted from the front cover.
 pub type Place = Int where 0 <= it < reader_count
 
+pub const all_places: [Place; reader_count] = [0, 1, 2, 3, 4, 5]
+
 // Gives each reader a different place. It's indexed by reader.
 pub data Ranking { places: [Place; reader_count] } where are_distinct(places)
 

@@ -42,6 +42,8 @@ pub spec fn Book.has_stain(self, stain: Stain) -> Bool {
   any number: PageNumber { @page(number).stain == stain }
 }
 
+pub fn Page.has_note_by(self, writer: Reader) -> Bool { @notes.any(note => note.writer == writer) }
+
 pub fn Page.has_note_or_bookmark(self) -> Bool { not @notes.is_empty() or @bookmark is not none }
 
 // The rules of the game, as the player is told them: could the summer that `answer` describes have

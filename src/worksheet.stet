@@ -1,5 +1,5 @@
 // The two grids on which the player reasons. This module sees neither the book nor its answer.
-import ./answer { Place, Reader, reader_count }
+import ./answer { Answer, Place, Reader, reader_count }
 
 // Each square stands for something that's either so or not so.
 pub type Square = order(first: Reader, second: Reader) | bookmark(owner: Reader, place: Place)
@@ -11,6 +11,17 @@ pub fn Square.takes_mark(self) -> Bool { not (self is :order(first, second) and 
 pub fn Square.mirror(self) -> Square {
   if self is :order(first, second) { :order(second, first) } else { self }
 }
+
+pub fn Square.is_so(self, answer: Answer) -> Bool {
+  match self {
+    :order(first, second) => answer.is_before(first, second)
+    :bookmark(owner, place) => answer.stops.place_of(owner) == place
+  }
+}
+
+pub data Mark { square: Square, is_yes: Bool }
+
+pub fn Mark.agrees_with(self, answer: Answer) -> Bool { @is_yes == @square.is_so(answer) }
 
 type Grid = [[Bool?; reader_count]; reader_count]
 
@@ -38,6 +49,12 @@ pub fn Worksheet.at(self, square: Square) -> Bool? {
     :order(first, second) => @order[Int(first)][Int(second)]
     :bookmark(owner, place) => @bookmarks[Int(owner)][place]
   }
+}
+
+pub fn Worksheet.has(self, mark: Mark) -> Bool { @at(mark.square) == mark.is_yes }
+
+pub fn Worksheet.can_fill(self, square: Square) -> Bool {
+  square.takes_mark() and @at(square) is none
 }
 
 pub fn Worksheet.has_marks(self) -> Bool { self != Worksheet.new() }

@@ -1,0 +1,136 @@
+// The steps of reasoning that a hint can take. This module sees the book, and never its answer.
+import ./answer { Place, Reader, all_places }
+import ./book { Book, Bookmark, BookmarkPages, Note, Page, PageNumber, Stain }
+import ./worksheet { Mark, Worksheet }
+
+// A bookmark that's in coffee, whether it's stained or clean.
+pub data InCoffee { page: PageNumber, bookmark: Bookmark, stain: Stain }
+
+pub type Step =
+  | bend(page: PageNumber, later: Reader, earlier: Reader)
+  | ink(page: PageNumber, Note, Stain)
+  | furthest_note(page: PageNumber, writer: Reader)
+  | chain(first: Reader, middle: Reader, last: Reader)
+  | one_owner(owner: Reader, Place)
+  | one_bookmark(owner: Reader, Place)
+  | only_owner_left(owner: Reader, Place)
+  | only_bookmark_left(owner: Reader, Place)
+  | own_coffee(InCoffee)
+  | rules_out(Reader, InCoffee)
+  | places_owner(owner: Reader, InCoffee)
+
+// The page of its clue. A step that only combines marks has none.
+pub fn Step.page(self) -> PageNumber? {
+  match self {
+    :bend(page, _, _) | :ink(page, _, _) | :furthest_note(page, _) => page
+    :own_coffee(found) | :rules_out(_, found) | :places_owner(_, found) => found.page
+    :chain(_, _, _) | :one_owner(_, _) | :one_bookmark(_, _) => none
+    :only_owner_left(_, _) | :only_bookmark_left(_, _) => none
+  }
+}
+
+// The marks that it rests on.
+pub fn Step.premises(self) -> List<Mark> {
+  match self {
+    :bend(_, _, _) | :ink(_, _, _) | :furthest_note(_, _) | :own_coffee(_) => []
+    :chain(first, middle, last) => [before(first, middle, true), before(middle, last, true)]
+    :one_owner(owner, place) | :one_bookmark(owner, place) => [owns(owner, place, true)]
+    :only_owner_left(owner, place) => nobody_else_owns(owner, place)
+    :only_bookmark_left(owner, place) => owns_no_other(owner, place)
+    :rules_out(reader, found) => [
+      before(reader, found.stain.spiller, not found.bookmark.is_stained),
+    ]
+    :places_owner(owner, found) => [owns(owner, found.bookmark.place, true)]
+  }
+}
+
+// The marks that follow from its page and its premises.
+pub fn Step.conclusions(self, bookmarks: BookmarkPages) -> List<Mark> {
+  match self {
+    :bend(_, later, earlier) => [before(earlier, later, true)]
+    :ink(_, note, stain) => [before(note.writer, stain.spiller, note.is_soaked)]
+    :furthest_note(page, writer) =>
+      all_places.filter(place => bookmarks[place] < page).map(place => owns(writer, place, false))
+    :chain(first, _, last) => [before(first, last, true)]
+    :one_owner(owner, place) => nobody_else_owns(owner, place)
+    :one_bookmark(owner, place) => owns_no_other(owner, place)
+    :only_owner_left(owner, place) | :only_bookmark_left(owner, place) => [owns(owner, place, true)]
+    :own_coffee(found) => [owns(found.stain.spiller, found.bookmark.place, false)]
+    :rules_out(reader, found) => [owns(reader, found.bookmark.place, false)]
+    :places_owner(owner, found) => [before(owner, found.stain.spiller, found.bookmark.is_stained)]
+  }
+}
+
+fn before(first: Reader, second: Reader, is_yes: Bool) -> Mark {
+  Mark { square: :order(first, second), is_yes }
+}
+
+fn owns(owner: Reader, place: Place, is_yes: Bool) -> Mark {
+  Mark { square: :bookmark(owner, place), is_yes }
+}
+
+fn nobody_else_owns(owner: Reader, place: Place) -> List<Mark> {
+  Reader.all.filter(other => other != owner).map(other => owns(other, place, false))
+}
+
+fn owns_no_other(owner: Reader, place: Place) -> List<Mark> {
+  all_places.filter(other => other != place).map(other => owns(owner, other, false))
+}
+
+// The conclusions whose squares are still empty.
+pub fn Step.fills(self, marked: Worksheet, bookmarks: BookmarkPages) -> List<Mark> {
+  @conclusions(bookmarks).filter(mark => marked.can_fill(mark.square))
+}
+
+// Returns the first step whose premises are marked, and that fills a square.
+pub fn next(returned: Book, marked: Worksheet) -> Step? {
+  all_steps(returned).first_where(step => {
+    step.premises().all(mark => marked.has(mark))
+      and not step.fills(marked, returned.bookmarks).is_empty()
+  })
+}
+
+// They're in the order that hints prefer: by kind, and then by page.
+fn all_steps(returned: Book) -> List<Step> {
+  returned.pages.filter_map(from_notes)
+    + returned.pages.flat_map(page => from_furthest_notes(returned, page))
+    + Reader.all.flat_map(from_marks)
+    + returned.pages.flat_map(from_coffee)
+}
+
+// An apology gives a step too, but that's about the diagonal, and so never fills a square.
+fn from_notes(page: Page) -> Step? {
+  match (page.notes[..], page.stain) {
+    ([note], some(stain)) => :ink(page.number, note, stain)
+    ([earlier, later], _) => :bend(page.number, later.writer, earlier.writer)
+    else => none
+  }
+}
+
+fn from_furthest_notes(returned: Book, page: Page) -> List<Step> {
+  later_pages = returned.pages[page.number..]
+  page.notes
+    .filter(note => not later_pages.any(later => later.has_note_by(note.writer)))
+    .map(note => Step.furthest_note(page.number, note.writer))
+}
+
+fn from_marks(reader: Reader) -> List<Step> {
+  chains = Reader.all.flat_map(middle => Reader.all.map(last => Step.chain(reader, middle, last)))
+  chains + all_places.flat_map(place => [
+    Step.one_owner(reader, place),
+    Step.one_bookmark(reader, place),
+    Step.only_owner_left(reader, place),
+    Step.only_bookmark_left(reader, place),
+  ])
+}
+
+fn from_coffee(page: Page) -> List<Step> {
+  (some(bookmark), some(stain)) = (page.bookmark, page.stain) else return []
+  if stain.liquid is :seawater { return [] }
+  found = InCoffee { page: page.number, bookmark, stain }
+  own: List<Step> = if bookmark.is_stained { [:own_coffee(found)] } else { [] }
+  own + Reader.all.flat_map(reader => [
+    Step.rules_out(reader, found),
+    Step.places_owner(reader, found),
+  ])
+}
