@@ -6,6 +6,7 @@ import ./history { History }
 import ./keepsake { Keepsake }
 import ./puzzle { Puzzle }
 import ./volume { Volume }
+import ./worksheet { Mark, Worksheet }
 
 // Takes the readers' initials, from the first place to the last.
 pub fn ranking(initials: Str) -> Ranking {
@@ -81,4 +82,10 @@ pub fn all_clues() -> List<Clue> {
   }
 
   found
+}
+
+pub fn worksheet_with(marks: [Mark]) -> Worksheet {
+  var marked = Worksheet.new()
+  for mark in marks { marked.set(mark.square, mark.is_yes) }
+  marked
 }

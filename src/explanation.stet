@@ -1,0 +1,105 @@
+// Says what a hint did, and why.
+import ./answer { Place, Reader }
+import ./book { BookmarkPages, Stain }
+import ./captions { condition_of, condition_of_bookmark }
+import ./hint { Hint }
+import ./step { InCoffee, Step }
+import ./worksheet { Mark }
+
+pub fn of(given: Hint, bookmarks: BookmarkPages) -> Text {
+  match given {
+    :correction(erased) =>
+      "You had marked that {statement([erased])}. That's untrue, so it's erased."
+    :step(taken, fills) => {
+      var sentences = List<Text>()
+      if on_the_page(taken, fills, bookmarks) is some(seen) { sentences.push("{seen}.") }
+      premises = taken.premises()
+      if not premises.is_empty() { sentences.push("It's marked that {statement(premises)}.") }
+      if rule_of(taken) is some(rule) { sentences.push("{rule}.") }
+      sentences.push("So {statement(fills)}.")
+      sentences.join(" ")
+    }
+    :finished => "The worksheet is full, and every mark is true. Now fill in the card."
+  }
+}
+
+fn on_the_page(taken: Step, fills: [Mark], bookmarks: BookmarkPages) -> Text? {
+  match taken {
+    :bend(page, later, earlier) =>
+      "{later.title}'s note on page {page} bends around {earlier.title}'s"
+    :ink(page, note, stain) => "{note.writer.title}'s note on page {page} is {condition_of(note, stain.liquid)} {spill(stain)}"
+    :furthest_note(page, writer) => {
+      passed = places_in(fills).map(place => "bookmark {place + 1} on page {bookmarks[place]}")
+      "{writer.title} wrote on page {page}, beyond {listed(passed, "and")}"
+    }
+    :own_coffee(found) | :rules_out(_, found) | :places_owner(_, found) => in_coffee(found)
+    :chain(_, _, _) | :one_owner(_, _) | :one_bookmark(_, _) => none
+    :only_owner_left(_, _) | :only_bookmark_left(_, _) => none
+  }
+}
+
+fn in_coffee(found: InCoffee) -> Text {
+  name = "Bookmark {found.bookmark.place + 1} on page {found.page}"
+  "{name} is {condition_of_bookmark(found.bookmark)} {spill(found.stain)}"
+}
+
+fn spill(stain: Stain) -> Text {
+  "the {stain.liquid.name} that {stain.spiller.title} owns up to on page {stain.source}"
+}
+
+fn rule_of(taken: Step) -> Str? {
+  match taken {
+    :bend(_, _, _) => "A later note bends around an earlier one"
+    :ink(_, note, _) if note.is_soaked => "A spill spoils only the ink that's already there"
+    :ink(_, _, _) => "A spill spoils all of the ink that earlier borrowers left"
+    :furthest_note(_, _) => "Nobody wrote beyond their own bookmark"
+    :chain(_, _, _) => none
+    :one_owner(_, _) | :only_owner_left(_, _) => "Each bookmark has one owner"
+    :one_bookmark(_, _) | :only_bookmark_left(_, _) => "Each borrower left one bookmark"
+    :own_coffee(_) => "A bookmark goes in last, so nobody's coffee stains their own"
+    :rules_out(_, found) | :places_owner(_, found) => {
+      if found.bookmark.is_stained {
+        "Coffee stains only the bookmarks that earlier borrowers left"
+      } else {
+        "Coffee stains any bookmark that an earlier borrower left"
+      }
+    }
+  }
+}
+
+// Several noes in one row or column of the bookmark grid are said at once.
+fn statement(marks: [Mark]) -> Text {
+  if marks.size > 1 and marks[0].square is :bookmark(owner, place) {
+    owners = owners_in(marks)
+    if owners.all(other => other == owner) {
+      numbers = places_in(marks).map(other => "{other + 1}")
+      return "bookmarks {listed(numbers, "and")} aren't {owner.title}'s"
+    }
+
+    return "bookmark {place + 1} isn't {listed(owners.map(other => "{other.title}'s"), "or")}"
+  }
+
+  listed(marks.map(statement_of), "and")
+}
+
+fn statement_of(mark: Mark) -> Text {
+  match mark.square {
+    :order(first, second) if mark.is_yes => "{first.title} came before {second.title}"
+    :order(first, second) => "{second.title} came before {first.title}"
+    :bookmark(owner, place) =>
+      "bookmark {place + 1} {if mark.is_yes { "is" } else { "isn't" }} {owner.title}'s"
+  }
+}
+
+fn owners_in(marks: [Mark]) -> List<Reader> {
+  marks.filter_map(mark => if mark.square is :bookmark(owner, _) { owner } else { none })
+}
+
+fn places_in(marks: [Mark]) -> List<Place> {
+  marks.filter_map(mark => if mark.square is :bookmark(_, place) { place } else { none })
+}
+
+fn listed(items: [Text], conjunction: Str) -> Text {
+  last = items.size - 1
+  if last == 0 { items[0] } else { "{items[..last].join(", ")} {conjunction} {items[last]}" }
+}
