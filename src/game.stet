@@ -2,6 +2,7 @@
 import ./answer { Answer, reader_count }
 import ./book { PageNumber, page_count }
 import ./card { Card }
+import ./hint { Hint }
 import ./invent { BookNumber }
 import ./notebook { Notebook }
 import ./objection { Objection }
@@ -26,6 +27,7 @@ pub type Game {
   pub notebook: Notebook = Notebook.new(),
   pub readonly worksheet: Worksheet = Worksheet.new(),
   pub cursor: Cursor = Cursor {},
+  pub readonly hint: Hint? = none,
   pub readonly attempts: Size = 0,
   pub readonly is_solved: Bool = false,
   pub readonly rebuttal: Rebuttal? = none,
@@ -94,7 +96,20 @@ pub fn Game.previous_mark(edit self) {
 }
 
 // Marks the square under the cursor, or erases it if `mark` is none.
-pub fn Game.mark_square(edit self, mark: Bool?) { @worksheet.set(@cursor.square(), mark) }
+pub fn Game.mark_square(edit self, mark: Bool?) {
+  before = copy @worksheet
+  @worksheet.set(@cursor.square(), mark)
+  if @worksheet != before { @hint = none }
+}
+
+pub fn Game.take_hint(edit self) { @hint = hint.give(@volume.puzzle, edit @worksheet) }
+
+// Opens the book at the hint's clue, if it has one.
+pub fn Game.follow_hint(edit self) {
+  number = @hint?.page() else return
+  @open_at(number)
+  @screen = :reading
+}
 
 // Does nothing until the card is full.
 pub fn Game.hand_in(edit self) {

@@ -9,7 +9,7 @@ pub table help(screen: Screen) -> Str {
   :reading   => "←→ turn  ↑↓ scroll  n/p mark  j jot  z zoom  w sheet  Tab card  ? rules  q quit"
   :edge      => "←→ move  n/p next mark  j jot  z open here  w sheet  Tab card  ? rules  q quit"
   :card      => "↑↓ row  a-f who  1-6 where  x erase  Enter hand in  w sheet  Tab book  q quit"
-  :worksheet => "←→↑↓ move  o yes  x no  Space erase  w back  ? rules  q quit"
+  :worksheet => "←→↑↓ move  o yes  x no  Space erase  h hint  w back  ? rules  q quit"
   :ending    => "n another book  Tab back to this one  q quit"
 }
 
@@ -104,6 +104,8 @@ fn press_on_worksheet(edit state: Game, key: Key) {
     :char('o') => state.mark_square(true)
     :char('x') => state.mark_square(false)
     :char(' ') => state.mark_square(none)
+    :char('h') => state.take_hint()
+    :enter => state.follow_hint()
     :char('w') | :escape => state.close_worksheet()
     else => {}
   }

@@ -95,3 +95,6 @@ pub const empty_grids: List<Text> = [
   "....-. ......",
   ".....- ......",
 ]
+
+// All that the worksheet shows of a hint.
+pub fn hint_on(shown: Str) -> Text { shown.lines()[17..23].join(" ").words().list().join(" ") }

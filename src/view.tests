@@ -197,6 +197,8 @@ const any_keys = [
   "x",
   "w",
   "wo",
+  "wh",
+  "h",
   "o",
   " ",
   "a",

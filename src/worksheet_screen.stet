@@ -3,14 +3,19 @@ import shading { srgb }
 import ./answer { Reader, reader_count }
 import ./book { BookmarkPages, page_count }
 import ./captions
+import ./explanation
 import ./game { Game }
+import ./hint { Hint }
+import ./novel { wrap }
 import ./sheet { Pen, Sheet }
 import ./voices
 import ./worksheet { Column, Cursor, Square, Worksheet, column_count }
 
 const under_cursor = srgb(0xffffff)
+const highlighter = srgb(0xffdd55)
 const heading = Pen { color: sheet.print, is_bold: true }
 const faint = Pen { color: sheet.faint_print }
+const width = 78
 const square_width = 5
 const first_row = 4
 
@@ -21,21 +26,28 @@ pub fn draw(edit screen: Sheet, state: Game) {
   screen.write(1, 1, captions.describe(state.volume, number) else captions.unmarked, pen)
 
   bookmarks = state.volume.puzzle.book.bookmarks
-  screen.paste(1, 3, draw_grids(state.worksheet, state.cursor, bookmarks))
+  screen.paste(1, 3, draw_grids(state.worksheet, state.cursor, state.hint, bookmarks))
   screen.write(1, 15, meaning(state.cursor.square(), state.worksheet, bookmarks), pen)
+  if state.hint is some(given) { add_hint(edit screen, given, bookmarks, 17) }
 }
 
-fn draw_grids(marked: Worksheet, cursor: Cursor, bookmarks: BookmarkPages) -> Sheet {
-  var art = Sheet.new(78, 11, sheet.cream)
+fn add_hint(edit screen: Sheet, given: Hint, bookmarks: BookmarkPages, top: Int) {
+  lines = wrap(explanation.of(given, bookmarks), width)
+  screen.write_lines(1, top, lines, Pen { color: highlighter })
+  if given.page() is some(number) {
+    screen.write(1, top + lines.size, "Enter opens page {number}.", Pen { color: sheet.dim_chalk })
+  }
+}
+
+fn draw_grids(marked: Worksheet, cursor: Cursor, given: Hint?, bookmarks: BookmarkPages) -> Sheet {
+  var art = Sheet.new(width, 11, sheet.cream)
   add_labels(edit art, bookmarks)
   for row in 0..reader_count {
     for column in 0..column_count {
       here = Cursor { row, column }
-      art.paste(
-        left_of(column),
-        first_row + row,
-        draw_square(here.square(), marked, here == cursor),
-      )
+      is_hinted = given?.has_changed(here.square()) == true
+      drawn = draw_square(here.square(), marked, here == cursor, is_hinted)
+      art.paste(left_of(column), first_row + row, drawn)
     }
   }
 
@@ -64,9 +76,12 @@ fn add_labels(edit art: Sheet, bookmarks: BookmarkPages) {
   }
 }
 
-fn draw_square(square: Square, marked: Worksheet, has_cursor: Bool) -> Sheet {
-  var art = Sheet.new(square_width, 1, if has_cursor { under_cursor } else { sheet.cream })
+// The brackets and the stars are for a terminal with no color.
+fn draw_square(square: Square, marked: Worksheet, has_cursor: Bool, is_hinted: Bool) -> Sheet {
+  paper = if is_hinted { highlighter } else if has_cursor { under_cursor } else { sheet.cream }
+  var art = Sheet.new(square_width, 1, paper)
   if has_cursor { art.write(0, 0, "[   ]", heading) }
+  if is_hinted { art.write(1, 0, "* *", heading) }
   match marked.at(square) {
     some(is_yes) => art.write(2, 0, if is_yes { "o" } else { "x" }, heading)
     none => art.write(2, 0, if square.takes_mark() { "·" } else { "\\" }, faint)
