@@ -13,8 +13,14 @@ const edge_height = 13
 pub fn draw(edit screen: Sheet, state: Game) {
   borrowed = state.volume
   attempts = if state.attempts == 1 { "at the first try" } else { "in {state.attempts} tries" }
-  pen = Pen { color: sheet.chalk, is_bold: true }
-  screen.write_centered(screen.width / 2, 0, "That's how the summer went. Solved {attempts}.", pen)
+  hints = if state.hints_taken == 0 {
+    ""
+  } else {
+    ", with {state.hints_taken.with_noun("hint", "hints")}"
+  }
+
+  verdict = "That's how the summer went. Solved {attempts}{hints}."
+  screen.write_centered(screen.width / 2, 0, verdict, Pen { color: sheet.chalk, is_bold: true })
 
   pages = borrowed.puzzle.book.pages.map(
     page => as_it_was(page, borrowed.puzzle.truth, state.loans_replayed)

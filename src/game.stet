@@ -29,6 +29,7 @@ pub type Game {
   pub cursor: Cursor = Cursor {},
   pub readonly hint: Hint? = none,
   pub readonly attempts: Size = 0,
+  pub readonly hints_taken: Size = 0,
   pub readonly is_solved: Bool = false,
   pub readonly rebuttal: Rebuttal? = none,
   pub readonly loans_replayed: Size = 0,
@@ -102,7 +103,11 @@ pub fn Game.mark_square(edit self, mark: Bool?) {
   if @worksheet != before { @hint = none }
 }
 
-pub fn Game.take_hint(edit self) { @hint = hint.give(@volume.puzzle, edit @worksheet) }
+pub fn Game.take_hint(edit self) {
+  given = hint.give(@volume.puzzle, edit @worksheet)
+  if given is not :finished and not @is_solved { @hints_taken += 1 }
+  @hint = given
+}
 
 // Opens the book at the hint's clue, if it has one.
 pub fn Game.follow_hint(edit self) {

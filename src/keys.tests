@@ -1,6 +1,6 @@
 // Plays the worksheet's hints. Book 7's answer is Edie, Dev, Fitz, Ada, Bram and Cleo, with
 // bookmarks 4, 6, 3, 5, 1 and 2.
-import ./player { Player, down, empty_grids, grids, hint_on, left, right, screen_after }
+import ./player { Player, down, empty_grids, grids, hint_on, keys_for, left, right, screen_after }
 import ./samples { answer_of }
 import ./worksheet { Cursor, Square }
 
@@ -129,4 +129,30 @@ test "h does nothing in the book, at the edge or on the card" {
   there = each("", "z", "\t")
   expect screen_after(there + "h") == screen_after(there)
   expect screen_after(there + "hw") == screen_after(there + "w")
+}
+
+test "the ending counts the hints that she took before solving, and the next book starts afresh" {
+  var she = at_worksheet()
+  solved = she.press("hhhw" + keys_for(she.state.volume.puzzle.truth))
+  expect solved.contains("Solved at the first try, with 3 hints.")
+  expect hint_on(she.press("\twh")).contains("page 18")
+  expect she.press("w\t\r") == solved
+
+  fresh = she.press("n w")
+  expect she.state.volume.number == 8 and grids(fresh) == empty_grids and hint_on(fresh) == ""
+  expect she.press("w" + keys_for(she.state.volume.puzzle.truth)).contains("the first try.")
+}
+
+test "a correction counts as a hint, beside the tries" {
+  var she = at_worksheet()
+  expect hint_on(she.press("xh")).contains("untrue")
+  _ = she.press("w" + keys_for(answer_of("abcdef", "abcdef")))
+  expect she.press(keys_for(she.state.volume.puzzle.truth)).contains("in 2 tries, with 1 hint.")
+}
+
+test "being told to fill in the card isn't counted" {
+  var she = at_worksheet(), taken = 0
+  while not hint_on(she.press("h")).contains("fill in the card") { taken += 1 }
+  solved = she.press("hhw" + keys_for(she.state.volume.puzzle.truth))
+  expect solved.contains("with {taken} hints.")
 }
