@@ -9,7 +9,7 @@ pub table help(screen: Screen) -> Str {
   :reading   => "←→ turn  ↑↓ scroll  n/p mark  j jot  z zoom  w sheet  Tab card  ? rules  q quit"
   :edge      => "←→ move  n/p next mark  j jot  z open here  w sheet  Tab card  ? rules  q quit"
   :card      => "↑↓ row  a-f who  1-6 where  x erase  Enter hand in  w sheet  Tab book  q quit"
-  :worksheet => "←→↑↓ move  o yes  x no  Space erase  h hint  w back  ? rules  q quit"
+  :worksheet => "←→↑↓  o yes  x no  Space erase  h hint  Enter clue  w back  ? rules  q quit"
   :ending    => "n another book  Tab back to this one  q quit"
 }
 

@@ -22,6 +22,7 @@ const rules = [
     "Coffee",
     "It browns the ink and stains any bookmark that's already there. Later ink is sharp, and a later bookmark is clean.",
   ),
+  ("Worksheet", "w opens it. o marks yes, x no, Space erases, and h is a hint."),
 ]
 
 const hint = "Notes alone won't settle it. Look hard at the bookmarks in the coffee."
@@ -32,9 +33,9 @@ pub fn draw(edit screen: Sheet) {
   plain = Pen { color: sheet.print }
   bold = Pen { ..plain, is_bold: true }
   slip.write_centered(slip.width / 2, 1, "THE MUCH BORROWED BOOK", bold)
-  slip.write_lines(2, 3, wrap(opening, slip.width - 4), plain)
+  slip.write_lines(2, 2, wrap(opening, slip.width - 4), plain)
 
-  var row = 7
+  var row = 6
   for (term, rule) in rules {
     lines = wrap(rule, slip.width - 4 - term_width)
     slip.write(2, row, term, bold)

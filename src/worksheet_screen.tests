@@ -65,6 +65,11 @@ test "the rules close to the worksheet, and that closes to the card" {
   expect she.press("k") == opened and she.press("w") == card
 }
 
+test "the rules and the worksheet's help line name its keys" {
+  expect screen_after("?").contains("w opens it. o marks yes, x no, Space erases, and h is a hint.")
+  expect screen_after("w").contains("o yes  x no  Space erase  h hint  Enter clue  w back")
+}
+
 test "each screen that opens the worksheet names its key" {
   shown = screen_after(each("", "z", "\t"))
   expect shown.contains("w sheet") and shown.contains("q quit")
