@@ -74,3 +74,23 @@ test "each screen that opens the worksheet names its key" {
   shown = screen_after(each("", "z", "\t"))
   expect shown.contains("w sheet") and shown.contains("q quit")
 }
+
+const marking_keys = [up, down, left, right, right.repeat(6), "o", "x", " ", "\r", "ww", "q\r"]
+
+type Presses = List<u8> where it.size <= 12
+
+// Leaves out the caption and the page numbers, which differ from book to book.
+fn without_the_book(shown: Str) -> Text {
+  words = shown.lines()[2..].join(" | ").words().list()
+  words.filter(word => word.trim_suffix(",").parse_digits(10) is not some(7..=240)).join(" ")
+}
+
+test "until she asks for a hint, the worksheet looks the same whatever the answer is" (
+  presses: Presses,
+) {
+  var she = Player.new(7), twin = Player.new(8)
+  expect she.state.volume.puzzle.truth != twin.state.volume.puzzle.truth
+  for key in ["wo"] + presses.map(choice => copy marking_keys[choice % marking_keys.size]) {
+    expect without_the_book(she.press(key)) == without_the_book(twin.press(key))
+  }
+}
