@@ -39,8 +39,9 @@ pub type Game {
 }
   claim @scroll <= max_scroll
   // The ending gives the answer away.
-  claim if @screen is :ending or @behind_rules is :ending { @is_solved }
-  claim @behind_worksheet is :reading | :edge | :card
+  claim if @screen is :ending or @behind_rules is :ending or @behind_worksheet is :ending {
+    @is_solved
+  }
 
 pub fn Game.new(number: BookNumber) -> Game { Game { volume: Frozen.of(Volume.new(number)) } }
 
@@ -54,11 +55,7 @@ pub fn Game.open_rules(edit self) { (@behind_rules, @screen) = (@screen, :rules)
 
 pub fn Game.close_rules(edit self) { @screen = @behind_rules }
 
-pub fn Game.open_worksheet(edit self) {
-  proved require @screen is :reading | :edge | :card
-
-  (@behind_worksheet, @screen) = (@screen, :worksheet)
-}
+pub fn Game.open_worksheet(edit self) { (@behind_worksheet, @screen) = (@screen, :worksheet) }
 
 pub fn Game.close_worksheet(edit self) { @screen = @behind_worksheet }
 

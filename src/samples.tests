@@ -86,6 +86,6 @@ pub fn all_clues() -> List<Clue> {
 
 pub fn worksheet_with(marks: [Mark]) -> Worksheet {
   var marked = Worksheet.new()
-  for mark in marks { marked.set(mark.square, mark.is_yes) }
+  marked.fill(marks)
   marked
 }

@@ -1,6 +1,7 @@
 // The steps of reasoning that a hint can take. This module sees the book, and never its answer.
-import ./answer { Place, Reader, all_places }
-import ./book { Book, Bookmark, BookmarkPages, Note, Page, PageNumber, Stain }
+import ./answer { Answer, Place, Reader, all_places }
+import ./book { Book, Bookmark, BookmarkPages, Note, Page, PageNumber, Stain, explains }
+import ./layout
 import ./worksheet { Mark, Worksheet }
 
 // A bookmark that's in coffee, whether it's stained or clean.
@@ -82,20 +83,82 @@ pub fn Step.fills(self, marked: Worksheet, bookmarks: BookmarkPages) -> List<Mar
   @conclusions(bookmarks).filter(mark => marked.can_fill(mark.square))
 }
 
-// Returns the first step whose premises are marked, and that fills a square.
+// The book has what the step says that it has.
+pub spec fn Step.is_shown_by(self, returned: Book) -> Bool {
+  match self {
+    :bend(page, later, earlier) => {
+      notes = returned.page(page).notes
+      notes.size == 2 and notes[0].writer == earlier and notes[1].writer == later
+    }
+    :ink(page, note, stain) => {
+      notes = returned.page(page).notes
+      notes.size == 1 and notes[0] == note and returned.page(page).stain == stain
+    }
+    :furthest_note(page, writer) => {
+      returned.page(page).has_note_by(writer) and every later: PageNumber {
+        if later > page { not returned.page(later).has_note_by(writer) }
+      }
+    }
+    :own_coffee(found) => found.is_shown_by(returned) and found.bookmark.is_stained
+    :rules_out(_, found) | :places_owner(_, found) => found.is_shown_by(returned)
+    else => true
+  }
+}
+
+spec fn InCoffee.is_shown_by(self, returned: Book) -> Bool {
+  page = returned.page(@page)
+  page.bookmark == @bookmark and page.stain == @stain and @stain.liquid is :coffee
+}
+
+// The answer agrees with its page and its premises, whatever the rest of the book says.
+pub spec fn Step.allows(self, guess: Answer, returned: Book) -> Bool {
+  @premises().all(mark => mark.agrees_with(guess))
+    and if @page() is some(number) { explains(guess, returned.page(number), returned.bookmarks) }
+}
+
+pub proof fn conclusions_follow(step: Step, returned: Book, guess: Answer) {
+  require layout.is_sound(returned), step.is_shown_by(returned), step.allows(guess, returned)
+  claim every mark in step.conclusions(returned.bookmarks) {
+    if mark.square.takes_mark() { mark.agrees_with(guess) }
+  }
+
+  if step is :only_owner_left(owner, place) {
+    true_owner = guess.stops.reader_at(place)
+    prove if true_owner != owner { step.premises().has(owns(true_owner, place, false)) }
+  }
+}
+
+pub fn Step.can_be_taken(self, marked: Worksheet, bookmarks: BookmarkPages) -> Bool {
+  @premises().all(mark => marked.has(mark)) and not @fills(marked, bookmarks).is_empty()
+}
+
 pub fn next(returned: Book, marked: Worksheet) -> Step? {
-  all_steps(returned).first_where(step => {
-    step.premises().all(mark => marked.has(mark))
-      and not step.fills(marked, returned.bookmarks).is_empty()
-  })
+  proved require layout.is_sound(returned)
+  claim if result is some(step) {
+    step.is_shown_by(returned) and step.can_be_taken(marked, returned.bookmarks)
+  }
+
+  all_steps(returned).first_where(step => step.can_be_taken(marked, returned.bookmarks))
 }
 
 // They're in the order that hints prefer: by kind, and then by page.
 fn all_steps(returned: Book) -> List<Step> {
-  returned.pages.filter_map(from_notes)
-    + returned.pages.flat_map(page => from_furthest_notes(returned, page))
-    + Reader.all.flat_map(from_marks)
-    + returned.pages.flat_map(from_coffee)
+  proved require layout.is_sound(returned)
+  claim every step in result { step.is_shown_by(returned) }
+
+  prove every at in 0..book.page_count { returned.pages[at].number == at + 1 } by {
+    prove returned.page(at + 1).number == at + 1
+  }
+
+  notes = returned.pages.filter_map(from_notes)
+  prove notes.all(step => step.is_shown_by(returned))
+  furthest = returned.pages.flat_map(page => from_furthest_notes(returned, page))
+  prove furthest.all(step => step.is_shown_by(returned))
+  marks = Reader.all.flat_map(from_marks)
+  prove marks.all(step => step.is_shown_by(returned))
+  coffee = returned.pages.flat_map(from_coffee)
+  prove coffee.all(step => step.is_shown_by(returned))
+  notes + furthest + marks + coffee
 }
 
 // An apology gives a step too, but that's about the diagonal, and so never fills a square.
@@ -108,6 +171,8 @@ fn from_notes(page: Page) -> Step? {
 }
 
 fn from_furthest_notes(returned: Book, page: Page) -> List<Step> {
+  claim if page == returned.page(page.number) { result.all(step => step.is_shown_by(returned)) }
+
   later_pages = returned.pages[page.number..]
   page.notes
     .filter(note => not later_pages.any(later => later.has_note_by(note.writer)))
@@ -115,6 +180,8 @@ fn from_furthest_notes(returned: Book, page: Page) -> List<Step> {
 }
 
 fn from_marks(reader: Reader) -> List<Step> {
+  claim result.all(step => step.page() is none)
+
   chains = Reader.all.flat_map(middle => Reader.all.map(last => Step.chain(reader, middle, last)))
   chains + all_places.flat_map(place => [
     Step.one_owner(reader, place),

@@ -4,7 +4,7 @@ import ./samples { sample_puzzle }
 fn steps_through(returned: Book) -> List<Step> {
   var marked = Worksheet.new(), taken = List<Step>()
   while next(returned, marked) is some(step) {
-    for mark in step.fills(marked, returned.bookmarks) { marked.set(mark.square, mark.is_yes) }
+    marked.fill(step.fills(marked, returned.bookmarks))
     taken.push(step)
   }
 

@@ -23,6 +23,10 @@ pub data Mark { square: Square, is_yes: Bool }
 
 pub fn Mark.agrees_with(self, answer: Answer) -> Bool { @is_yes == @square.is_so(answer) }
 
+pub fn Mark.is_about(self, square: Square) -> Bool {
+  square == @square or square == @square.mirror()
+}
+
 type Grid = [[Bool?; reader_count]; reader_count]
 
 const blank: Grid = [[none; reader_count]; reader_count]
@@ -57,6 +61,14 @@ pub fn Worksheet.can_fill(self, square: Square) -> Bool {
   square.takes_mark() and @at(square) is none
 }
 
+pub spec fn Worksheet.agrees_with(self, answer: Answer) -> Bool {
+  every square: Square { @at(square) != (not square.is_so(answer)) }
+}
+
+pub spec fn Worksheet.is_full(self) -> Bool {
+  every square: Square { not @can_fill(square) }
+}
+
 pub fn Worksheet.has_marks(self) -> Bool { self != Worksheet.new() }
 
 // Marks a square, or erases it if `mark` is none.
@@ -75,6 +87,41 @@ pub fn Worksheet.set(edit self, square: Square, mark: Bool?) {
       @order[Int(second)][Int(first)] = opposite(mark)
     }
     :bookmark(owner, place) => @bookmarks[Int(owner)][place] = mark
+  }
+}
+
+pub fn Worksheet.fill(edit self, marks: [Mark]) {
+  claim every square: Square {
+    if not marks.any(mark => mark.is_about(square)) { @at(square) == (old self).at(square) }
+  }
+
+  // Marks that all agree with one answer can't overwrite each other.
+  claim every answer: Answer {
+    if marks.all(mark => mark.square.takes_mark() and mark.agrees_with(answer)) {
+      every square: Square {
+        if marks.any(mark => mark.is_about(square)) { @at(square) == square.is_so(answer) }
+      }
+    }
+  }
+
+  for done, mark in marks {
+    invariant every square: Square {
+      if not marks[..done].any(other => other.is_about(square)) {
+        @at(square) == (old self).at(square)
+      }
+    }
+
+    invariant every answer: Answer {
+      if marks.all(other => other.square.takes_mark() and other.agrees_with(answer)) {
+        every square: Square {
+          if marks[..done].any(other => other.is_about(square)) {
+            @at(square) == square.is_so(answer)
+          }
+        }
+      }
+    }
+
+    @set(mark.square, mark.is_yes)
   }
 }
 
