@@ -101,6 +101,10 @@ pub fn Game.mark_square(edit self, mark: Bool?) {
 }
 
 pub fn Game.take_hint(edit self) {
+  // It's counted if it changed a mark, unless she has already solved the book.
+  claim @hints_taken
+    == old @hints_taken + if @worksheet != old @worksheet and not @is_solved { 1 } else { 0 }
+
   given = hint.give(@volume.puzzle, edit @worksheet)
   if given is not :finished and not @is_solved { @hints_taken += 1 }
   @hint = given

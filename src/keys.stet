@@ -3,6 +3,7 @@ import extra/tui { Key }
 import ./answer { Reader }
 import ./book
 import ./game { Game, Screen }
+import ./worksheet { Square }
 
 pub table help(screen: Screen) -> Str {
   :rules     => "Press any key to go on. ? brings these rules back, and q quits."
@@ -28,6 +29,29 @@ pub fn press(edit state: Game, key: Key) {
         and (old state.card).says(old state.volume.puzzle.truth))
   }
 
+  // The worksheet and the card never change each other. At the ending, she may take a new book.
+  claim if old state.screen is :worksheet { state.card == old state.card }
+  claim if old state.screen is not :worksheet | :ending { state.worksheet == old state.worksheet }
+
+  // Until she asks for a hint, her marks depend on her keys alone, and nothing remarks on them.
+  claim if old state.screen is :worksheet and key != :char('h') {
+    here = (old state.cursor).square()
+    every square: Square {
+      was = (old state.worksheet).at(square)
+      if square == here and here.takes_mark() {
+        state.worksheet.at(square) == mark_after(key, was)
+      } else {
+        square == here.mirror() or state.worksheet.at(square) == was
+      }
+    }
+  }
+
+  claim if old state.screen is not :ending
+      and not (old state.screen is :worksheet and key == :char('h')) {
+    state.hints_taken == old state.hints_taken
+      and state.hint == if state.worksheet == old state.worksheet { old state.hint } else { none }
+  }
+
   if key == :char('?') and state.screen is not :rules { return state.open_rules() }
   match state.screen {
     :rules => state.close_rules()
@@ -36,6 +60,15 @@ pub fn press(edit state: Game, key: Key) {
     :card => press_on_card(edit state, key)
     :worksheet => press_on_worksheet(edit state, key)
     :ending => press_at_ending(edit state, key)
+  }
+}
+
+spec fn mark_after(key: Key, was: Bool?) -> Bool? {
+  match key {
+    :char('o') => true
+    :char('x') => false
+    :char(' ') => none
+    else => was
   }
 }
 
