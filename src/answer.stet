@@ -28,6 +28,7 @@ pub fn are_distinct(places: [Place; reader_count]) -> Bool {
 pub fn Ranking.place_of(self, reader: Reader) -> Place { @places[Int(reader)] }
 
 pub fn Ranking.reader_at(self, place: Place) -> Reader {
+  claim never panics
   claim @place_of(result) == place
 
   Reader.all.first_where(reader => @place_of(reader) == place)

@@ -55,3 +55,12 @@ pub spec fn has_a_cause_for_each_mark(page: Page) -> Bool {
   (page.stain is not none or page.notes.all(note => not note.is_soaked))
     and (page.stain?.liquid == :coffee or page.bookmark?.is_stained != true)
 }
+
+pub proof fn pages_know_their_numbers(returned: Book) {
+  require is_sound(returned)
+  claim every page in returned.pages { page == returned.page(page.number) }
+
+  prove every at in 0..book.page_count { returned.pages[at].number == at + 1 } by {
+    prove returned.page(at + 1).number == at + 1
+  }
+}

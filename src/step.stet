@@ -71,10 +71,26 @@ fn owns(owner: Reader, place: Place, is_yes: Bool) -> Mark {
 }
 
 fn nobody_else_owns(owner: Reader, place: Place) -> List<Mark> {
+  claim every other: Reader {
+    if other != owner { result.has(owns(other, place, false)) }
+  }
+
+  claim every mark in result {
+    mark.square is :bookmark(other, _) and other != owner and mark == owns(other, place, false)
+  }
+
   Reader.all.filter(other => other != owner).map(other => owns(other, place, false))
 }
 
 fn owns_no_other(owner: Reader, place: Place) -> List<Mark> {
+  claim every other: Place {
+    if other != place { result.has(owns(owner, other, false)) }
+  }
+
+  claim every mark in result {
+    mark.square is :bookmark(_, other) and other != place and mark == owns(owner, other, false)
+  }
+
   all_places.filter(other => other != place).map(other => owns(owner, other, false))
 }
 
@@ -132,8 +148,15 @@ pub fn Step.can_be_taken(self, marked: Worksheet, bookmarks: BookmarkPages) -> B
   @premises().all(mark => marked.has(mark)) and not @fills(marked, bookmarks).is_empty()
 }
 
+pub spec fn has_none_left(returned: Book, marked: Worksheet) -> Bool {
+  every step: Step {
+    not (step.is_shown_by(returned) and step.can_be_taken(marked, returned.bookmarks))
+  }
+}
+
 pub fn next(returned: Book, marked: Worksheet) -> Step? {
   proved require layout.is_sound(returned)
+  claim if result is none { has_none_left(returned, marked) }
   claim if result is some(step) {
     step.is_shown_by(returned) and step.can_be_taken(marked, returned.bookmarks)
   }
@@ -145,24 +168,32 @@ pub fn next(returned: Book, marked: Worksheet) -> Step? {
 fn all_steps(returned: Book) -> List<Step> {
   proved require layout.is_sound(returned)
   claim every step in result { step.is_shown_by(returned) }
-
-  prove every at in 0..book.page_count { returned.pages[at].number == at + 1 } by {
-    prove returned.page(at + 1).number == at + 1
+  claim every step: Step {
+    if step.is_shown_by(returned) { result.has(step) }
   }
 
-  notes = returned.pages.filter_map(from_notes)
-  prove notes.all(step => step.is_shown_by(returned))
-  furthest = returned.pages.flat_map(page => from_furthest_notes(returned, page))
-  prove furthest.all(step => step.is_shown_by(returned))
-  marks = Reader.all.flat_map(from_marks)
-  prove marks.all(step => step.is_shown_by(returned))
-  coffee = returned.pages.flat_map(from_coffee)
-  prove coffee.all(step => step.is_shown_by(returned))
-  notes + furthest + marks + coffee
+  from_notes(returned)
+    + from_furthest_notes(returned)
+    + from_chains()
+    + from_owners()
+    + from_coffee(returned)
+}
+
+fn from_notes(returned: Book) -> List<Step> {
+  proved require layout.is_sound(returned)
+  claim every step in result { step.is_shown_by(returned) }
+  claim every step: Step {
+    if step is :bend(_, _, _) | :ink(_, _, _) and step.is_shown_by(returned) { result.has(step) }
+  } by {
+    if step.page() is some(number) { prove notes_on(returned.page(number)) == step }
+  }
+
+  proof layout.pages_know_their_numbers(returned)
+  returned.pages.filter_map(notes_on)
 }
 
 // An apology gives a step too, but that's about the diagonal, and so never fills a square.
-fn from_notes(page: Page) -> Step? {
+fn notes_on(page: Page) -> Step? {
   match (page.notes[..], page.stain) {
     ([note], some(stain)) => :ink(page.number, note, stain)
     ([earlier, later], _) => :bend(page.number, later.writer, earlier.writer)
@@ -170,7 +201,22 @@ fn from_notes(page: Page) -> Step? {
   }
 }
 
-fn from_furthest_notes(returned: Book, page: Page) -> List<Step> {
+fn from_furthest_notes(returned: Book) -> List<Step> {
+  proved require layout.is_sound(returned)
+  claim every step in result { step.is_shown_by(returned) }
+  claim every step: Step {
+    if step is :furthest_note(_, _) and step.is_shown_by(returned) { result.has(step) }
+  } by {
+    if step.page() is some(number) {
+      prove furthest_notes_on(returned.page(number), returned).has(step)
+    }
+  }
+
+  proof layout.pages_know_their_numbers(returned)
+  returned.pages.flat_map(page => furthest_notes_on(page, returned))
+}
+
+fn furthest_notes_on(page: Page, returned: Book) -> List<Step> {
   claim if page == returned.page(page.number) { result.all(step => step.is_shown_by(returned)) }
 
   later_pages = returned.pages[page.number..]
@@ -179,25 +225,78 @@ fn from_furthest_notes(returned: Book, page: Page) -> List<Step> {
     .map(note => Step.furthest_note(page.number, note.writer))
 }
 
-fn from_marks(reader: Reader) -> List<Step> {
-  claim result.all(step => step.page() is none)
+fn from_chains() -> List<Step> {
+  claim every step in result { step.page() is none }
+  claim every step: Step {
+    if step is :chain(_, _, _) { result.has(step) }
+  }
 
-  chains = Reader.all.flat_map(middle => Reader.all.map(last => Step.chain(reader, middle, last)))
-  chains + all_places.flat_map(place => [
-    Step.one_owner(reader, place),
-    Step.one_bookmark(reader, place),
-    Step.only_owner_left(reader, place),
-    Step.only_bookmark_left(reader, place),
-  ])
+  Reader.all.flat_map(first => {
+    Reader.all.flat_map(middle => Reader.all.map(last => Step.chain(first, middle, last)))
+  })
 }
 
-fn from_coffee(page: Page) -> List<Step> {
+fn from_owners() -> List<Step> {
+  claim every step in result { step.page() is none }
+  claim every step: Step {
+    if step.page() is none and step is not :chain(_, _, _) { result.has(step) }
+  }
+
+  steps = Reader.all.flat_map(owner => all_places.flat_map(place => about_owning(owner, place)))
+  prove every owner: Reader {
+    every place: Place {
+      every step in about_owning(owner, place) { steps.has(step) }
+    }
+  } by {
+    prove Reader.all[Int(owner)] == owner and all_places[place] == place
+    prove all_places.flat_map(other => about_owning(owner, other)).has(step)
+  }
+
+  prove every step: Step {
+    if step.page() is none and step is not :chain(_, _, _) { steps.has(step) }
+  } by {
+    if step is :one_owner(owner, place)
+        | :one_bookmark(owner, place)
+        | :only_owner_left(owner, place)
+        | :only_bookmark_left(owner, place) {
+      prove about_owning(owner, place).has(step)
+    }
+  }
+
+  steps
+}
+
+fn about_owning(owner: Reader, place: Place) -> List<Step> {
+  [
+    :one_owner(owner, place),
+    :one_bookmark(owner, place),
+    :only_owner_left(owner, place),
+    :only_bookmark_left(owner, place),
+  ]
+}
+
+fn from_coffee(returned: Book) -> List<Step> {
+  proved require layout.is_sound(returned)
+  claim every step in result { step.is_shown_by(returned) }
+  claim every step: Step {
+    if step is :own_coffee(_) | :rules_out(_, _) | :places_owner(_, _)
+        and step.is_shown_by(returned) {
+      result.has(step)
+    }
+  } by {
+    if step.page() is some(number) { prove coffee_on(returned.page(number)).has(step) }
+  }
+
+  proof layout.pages_know_their_numbers(returned)
+  returned.pages.flat_map(coffee_on)
+}
+
+fn coffee_on(page: Page) -> List<Step> {
   (some(bookmark), some(stain)) = (page.bookmark, page.stain) else return []
   if stain.liquid is :seawater { return [] }
   found = InCoffee { page: page.number, bookmark, stain }
   own: List<Step> = if bookmark.is_stained { [:own_coffee(found)] } else { [] }
-  own + Reader.all.flat_map(reader => [
-    Step.rules_out(reader, found),
-    Step.places_owner(reader, found),
-  ])
+  own
+    + Reader.all.map(reader => Step.rules_out(reader, found))
+    + Reader.all.map(owner => Step.places_owner(owner, found))
 }
