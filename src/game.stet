@@ -8,6 +8,7 @@ import ./notebook { Notebook }
 import ./objection { Objection }
 import ./page_art
 import ./rebuttal
+import ./trail
 import ./volume { Volume }
 import ./worksheet { Cursor, Worksheet }
 
@@ -38,6 +39,7 @@ pub type Game {
   pub readonly scroll: Size = 0,
 }
   claim @scroll <= max_scroll
+  claim trail.is_laid(@volume.puzzle)
   // The ending gives the answer away.
   claim if @screen is :ending or @behind_rules is :ending or @behind_worksheet is :ending {
     @is_solved

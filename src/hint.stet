@@ -3,12 +3,16 @@ import ./answer { Answer, Reader, all_places }
 import ./book { PageNumber }
 import ./puzzle { Puzzle }
 import ./step { Step }
+import ./trail
 import ./worksheet { Mark, Square, Worksheet }
 
 pub type Hint = correction(erased: Mark) | step(Step, fills: List<Mark>) | finished
 
 // Makes the hint's changes to the worksheet, too.
 pub fn give(made: Puzzle, edit marked: Worksheet) -> Hint {
+  proved require trail.is_laid(made)
+  claim never panics
+  claim terminates
   claim (result is :correction(_)) == not (old marked).agrees_with(made.truth)
   claim (result is :finished) == ((old marked).agrees_with(made.truth) and (old marked).is_full())
   claim every square: Square {
@@ -50,7 +54,11 @@ pub fn give(made: Puzzle, edit marked: Worksheet) -> Hint {
   }
 
   if not all_squares().any(square => marked.can_fill(square)) { return :finished }
-  taken = step.next(made.book, marked) else panic("the steps can finish any book that's invented")
+  taken = step.next(made.book, marked) else {
+    proof trail.leads_to_the_end(made, marked)
+    panic("the steps can finish any book that's invented")
+  }
+
   fills = taken.fills(marked, made.book.bookmarks)
   prove every guess: Answer {
     if taken.allows(guess, made.book) { fills.all(mark => mark.agrees_with(guess)) }

@@ -3,11 +3,14 @@
 // Notes alone would make a puzzle that's solved by looking. So each summer leaves two things
 // unwritten, which only the coffee on the bookmarks can settle: the order of one pair of neighbors,
 // and how far one quiet reader got.
+part proofs/invent
+
 import random { Rng }
 import ./answer { Answer, Place, Reader, all_rankings, reader_count }
 import ./book { Book, BookmarkPages, Liquid, PageNumber, Stain }
-import ./history { History }
+import ./history { History, Jotting }
 import ./puzzle { Puzzle }
+import ./trail
 import ./wordings
 
 // The same number always gives the same book.
@@ -23,6 +26,7 @@ const idle_notes_each = 2
 pub fn new_puzzle(number: BookNumber) -> Puzzle {
   claim has_one_spill_each(result.book)
   claim wordings.are_enough_for(result.book)
+  claim trail.is_laid(result)
 
   var rng = random.new(number)
   rankings = all_rankings()
@@ -33,6 +37,7 @@ pub fn new_puzzle(number: BookNumber) -> Puzzle {
     found = Puzzle.of(summer) else continue
     if not wordings.are_enough_for(found.book) { continue }
     proof a_full_set_has_one_spill_each(found.book, summer.spills)
+    proof lays_a_trail(summer, found)
     return found
   }
 }
@@ -86,6 +91,7 @@ type Draft { summer: History, quiet_reader: Reader }
 // Returns none if the marks didn't fit.
 fn propose(edit rng: Rng, truth: Answer) -> History? {
   claim if result is some(summer) { is_full_set(summer.spills) }
+  claim if result is some(summer) { leaves_two_things_open(summer) }
 
   bookmarks = scatter_bookmarks(edit rng)
   quiet_reader = truth.stops.reader_at(1 + rng.below(reader_count - 1))
@@ -169,9 +175,20 @@ fn Draft.spill_at_first(edit self, sources: [PageNumber], stain: Stain) -> Bool 
 
 // Leaves evidence of who came first, for all but one pair of neighbors and for some other pairs.
 fn Draft.add_links(edit self, edit rng: Rng) -> Bool {
+  claim only_adds_notes(old @summer, @summer)
+  claim if result {
+    any gap in 1..reader_count { has_links(@summer, gap) }
+  }
+
   var neighbors = List<(Place, Place)>(), others = List<(Place, Place)>()
   for later in 0..reader_count {
+    invariant neighbors.size == max(later - 1, 0)
+    invariant every i, pair in neighbors { pair.0 == i and pair.1 == i + 1 }
+
     for earlier in 0..later {
+      invariant neighbors.size == if earlier == later { later } else { later - 1 }
+      invariant every i, pair in neighbors { pair.0 == i and pair.1 == i + 1 }
+
       if later == earlier + 1 {
         neighbors.push((earlier, later))
       } else {
@@ -181,15 +198,53 @@ fn Draft.add_links(edit self, edit rng: Rng) -> Bool {
   }
 
   turns = @summer.truth.turns
-  for (earlier, later) in rng.sample(neighbors, neighbors.size - 1)
-      + rng.sample(others, spare_links) {
+  pairs = rng.sample(neighbors, neighbors.size - 1) + rng.sample(others, spare_links)
+  prove every i in 0..4 { pairs[i].0 + 1 == pairs[i].1 }
+  prove every j in 0..4 {
+    every i in 0..j { pairs[i].1 != pairs[j].1 }
+  }
+
+  spec gap = 15 - pairs[0].1 - pairs[1].1 - pairs[2].1 - pairs[3].1
+  prove 1 <= gap < reader_count and every turn in 1..reader_count {
+    turn == gap or any i in 0..4 { pairs[i].1 == turn and pairs[i].0 == turn - 1 }
+  }
+
+  for done, (earlier, later) in pairs {
+    invariant only_adds_notes(old @summer, @summer)
+    invariant every i in 0..done {
+      has_link(@summer, turns.reader_at(pairs[i].0), turns.reader_at(pairs[i].1))
+    }
+
     if not @link(edit rng, turns.reader_at(earlier), turns.reader_at(later)) { return false }
   }
+
+  prove every i in 0..4 {
+    has_link(@summer, turns.reader_at(pairs[i].0), turns.reader_at(pairs[i].1))
+  }
+
+  prove every first: Reader {
+    every second: Reader {
+      if turns.place_of(first) + 1 == turns.place_of(second) and turns.place_of(second) != gap {
+        has_link(@summer, first, second)
+      }
+    }
+  } by {
+    prove turns.reader_at(turns.place_of(first)) == first
+      and turns.reader_at(turns.place_of(second)) == second
+    prove any i in 0..4 {
+      pairs[i].0 == turns.place_of(first) and pairs[i].1 == turns.place_of(second)
+    }
+  }
+
+  prove has_links(@summer, gap)
 
   true
 }
 
 fn Draft.link(edit self, edit rng: Rng, earlier: Reader, later: Reader) -> Bool {
+  claim only_adds_notes(old @summer, @summer)
+  claim if result { has_link(@summer, earlier, later) }
+
   is_in_stain = match rng.below(3) {
     0 => @write_in_stain(edit rng, earlier, later)
     1 => @write_in_stain(edit rng, later, earlier)
@@ -204,6 +259,11 @@ fn Draft.link(edit self, edit rng: Rng, earlier: Reader, later: Reader) -> Bool 
 }
 
 fn Draft.write_in_stain(edit self, edit rng: Rng, writer: Reader, spiller: Reader) -> Bool {
+  claim only_adds_notes(old @summer, @summer)
+  claim if result {
+    any page: PageNumber { meets(@summer, page, writer, spiller) }
+  }
+
   stained = pages(1, @page_limit(writer)).filter(page => {
     @summer.stain_on(page)?.spiller == spiller and @summer.room_on(page) > 0
   })
@@ -214,11 +274,26 @@ fn Draft.write_in_stain(edit self, edit rng: Rng, writer: Reader, spiller: Reade
 
 // Each reader writes once in the last stretch that they mark, and idly wherever they please.
 fn Draft.add_notes(edit self, edit rng: Rng) -> Bool {
-  for reader in Reader.all {
+  claim only_adds_notes(old @summer, @summer)
+  claim if result {
+    every reader: Reader { shows_stop(@summer, reader, @quiet_reader) }
+  }
+
+  for done, reader in Reader.all {
+    invariant only_adds_notes(old @summer, @summer)
+    invariant every other: Reader {
+      if Int(other) < done { shows_stop(@summer, other, @quiet_reader) }
+    }
+
     place = @last_marked_place(reader)
     last_stretch = if place == 0 { 1 } else { @summer.bookmarks[place - 1] + 1 }
     if not @write_alone(edit rng, reader, last_stretch) { return false }
     for _ in 0..idle_notes_each {
+      invariant only_adds_notes(old @summer, @summer)
+      invariant every other: Reader {
+        if Int(other) <= done { shows_stop(@summer, other, @quiet_reader) }
+      }
+
       if not @write_alone(edit rng, reader, 1) { return false }
     }
   }
@@ -227,7 +302,15 @@ fn Draft.add_notes(edit self, edit rng: Rng) -> Bool {
 }
 
 fn Draft.write_alone(edit self, edit rng: Rng, writer: Reader, first: PageNumber) -> Bool {
+  claim only_adds_notes(old @summer, @summer)
+  claim if result {
+    any page: PageNumber {
+      page >= first and @summer.jottings.has(Jotting { writer, page })
+    }
+  }
+
   page = rng.choice(@empty_pages(first, @page_limit(writer))) else return false
+  prove page >= first
   @summer.write(writer, page)
 }
 
@@ -237,6 +320,8 @@ fn Draft.empty_pages(self, first: PageNumber, last: PageNumber) -> List<PageNumb
 }
 
 fn pages(first: PageNumber, last: PageNumber) -> List<PageNumber> {
+  claim every number in result { number >= first }
+
   var numbers = List<PageNumber>()
   for number in first..=last { numbers.push(number) }
   numbers

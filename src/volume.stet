@@ -4,6 +4,7 @@ import ./invent { BookNumber }
 import ./keepsake { Keepsake }
 import ./novel { Novel }
 import ./puzzle { Puzzle }
+import ./trail
 import ./wordings { Wordings }
 
 pub data Volume {
@@ -15,6 +16,8 @@ pub data Volume {
 }
 
 pub fn Volume.new(number: BookNumber) -> Volume {
+  claim trail.is_laid(result.puzzle)
+
   found = invent.new_puzzle(number)
 
   // The details have a generator of their own, so that they give nothing away.
