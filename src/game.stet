@@ -39,6 +39,7 @@ pub type Game {
   pub readonly scroll: Size = 0,
 }
   claim @scroll <= max_scroll
+  // Hints can finish this book.
   claim trail.is_laid(@volume.puzzle)
   // The ending gives the answer away.
   claim if @screen is :ending or @behind_rules is :ending or @behind_worksheet is :ending {

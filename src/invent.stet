@@ -204,6 +204,8 @@ fn Draft.add_links(edit self, edit rng: Rng) -> Bool {
     every i in 0..j { pairs[i].1 != pairs[j].1 }
   }
 
+  // The later turns of the five pairs of neighbors add up to 15, so this is the one that's left
+  // out.
   spec gap = 15 - pairs[0].1 - pairs[1].1 - pairs[2].1 - pairs[3].1
   prove 1 <= gap < reader_count and every turn in 1..reader_count {
     turn == gap or any i in 0..4 { pairs[i].1 == turn and pairs[i].0 == turn - 1 }
@@ -251,11 +253,17 @@ fn Draft.link(edit self, edit rng: Rng, earlier: Reader, later: Reader) -> Bool 
     else => false
   }
 
+  // This step keeps the proof quick.
+  prove if is_in_stain { has_link(@summer, earlier, later) }
   if is_in_stain { return true }
 
   shared = @empty_pages(1, min(@page_limit(earlier), @page_limit(later)))
   page = rng.choice(shared) else return false
-  @summer.write(earlier, page) and @summer.write(later, page)
+  is_written = @summer.write(earlier, page) and @summer.write(later, page)
+
+  // So does this one.
+  prove if is_written { meets(@summer, page, earlier, later) }
+  is_written
 }
 
 fn Draft.write_in_stain(edit self, edit rng: Rng, writer: Reader, spiller: Reader) -> Bool {
@@ -280,7 +288,6 @@ fn Draft.add_notes(edit self, edit rng: Rng) -> Bool {
   }
 
   for done, reader in Reader.all {
-    invariant only_adds_notes(old @summer, @summer)
     invariant every other: Reader {
       if Int(other) < done { shows_stop(@summer, other, @quiet_reader) }
     }
@@ -289,11 +296,6 @@ fn Draft.add_notes(edit self, edit rng: Rng) -> Bool {
     last_stretch = if place == 0 { 1 } else { @summer.bookmarks[place - 1] + 1 }
     if not @write_alone(edit rng, reader, last_stretch) { return false }
     for _ in 0..idle_notes_each {
-      invariant only_adds_notes(old @summer, @summer)
-      invariant every other: Reader {
-        if Int(other) <= done { shows_stop(@summer, other, @quiet_reader) }
-      }
-
       if not @write_alone(edit rng, reader, 1) { return false }
     }
   }

@@ -59,8 +59,4 @@ pub spec fn has_a_cause_for_each_mark(page: Page) -> Bool {
 pub proof fn pages_know_their_numbers(returned: Book) {
   require is_sound(returned)
   claim every page in returned.pages { page == returned.page(page.number) }
-
-  prove every at in 0..book.page_count { returned.pages[at].number == at + 1 } by {
-    prove returned.page(at + 1).number == at + 1
-  }
 }

@@ -170,6 +170,8 @@ fn all_steps(returned: Book) -> List<Step> {
   claim every step in result { step.is_shown_by(returned) }
   claim every step: Step {
     if step.is_shown_by(returned) { result.has(step) }
+  } by {
+    cases step
   }
 
   from_notes(returned)
@@ -184,11 +186,8 @@ fn from_notes(returned: Book) -> List<Step> {
   claim every step in result { step.is_shown_by(returned) }
   claim every step: Step {
     if step is :bend(_, _, _) | :ink(_, _, _) and step.is_shown_by(returned) { result.has(step) }
-  } by {
-    if step.page() is some(number) { prove notes_on(returned.page(number)) == step }
   }
 
-  proof layout.pages_know_their_numbers(returned)
   returned.pages.filter_map(notes_on)
 }
 

@@ -10,6 +10,7 @@ import ./puzzle { Puzzle }
 import ./step { InCoffee, Step }
 import ./worksheet { Mark, Square, Worksheet }
 
+// The notes leave open just the order of two neighbors, and the owners of two bookmarks.
 pub spec fn is_laid(made: Puzzle) -> Bool {
   (any gap in 1..reader_count { links_neighbors(made, gap) })
     and any quiet: Reader { shows_stops(made, quiet) }
@@ -86,6 +87,8 @@ proof fn both_questions_close(made: Puzzle, marked: Worksheet, gap: Place, quiet
 
   (first, second) = (made.truth.turns.reader_at(gap - 1), made.truth.turns.reader_at(gap))
   partner = made.truth.stops.reader_at(stop(made, quiet) - 1)
+
+  // The order is marked on each side of the gap, and all of it is once the gap is closed.
   prove every one: Reader {
     every other: Reader {
       if has_order(marked, first, second) or (turn(made, one) < gap) == (turn(made, other) < gap) {
@@ -97,6 +100,7 @@ proof fn both_questions_close(made: Puzzle, marked: Worksheet, gap: Place, quiet
     orders_combine(made, marked, first, second, other, one)
   }
 
+  // The notes give everyone else their bookmark.
   prove every reader: Reader {
     if reader != quiet and reader != partner { is_settled(made, marked, reader) }
   } by {
@@ -111,6 +115,7 @@ proof fn both_questions_close(made: Puzzle, marked: Worksheet, gap: Place, quiet
     if not has_order(marked, first, second) { coffee_parts_neighbors(made, marked, first, second) }
   }
 
+  // One of these two bookmarks would rule out an owner, even if the gap were still open.
   prove is_settled(made, marked, quiet) by {
     if not is_settled(made, marked, quiet) {
       coffee_parts_owners(made, marked, quiet, partner)
@@ -131,6 +136,7 @@ proof fn both_questions_close(made: Puzzle, marked: Worksheet, gap: Place, quiet
     }
   }
 
+  // With every owner known, the bookmark that parts the neighbors closes the gap.
   prove every number: PageNumber {
     if parts_neighbors(made, made.book.page(number), first, second) {
       has_order(marked, first, second)
@@ -296,14 +302,7 @@ proof fn last_two_go_together(made: Puzzle, marked: Worksheet, one: Reader, othe
     is_settled(made, marked, one) and is_settled(made, marked, other)
   }
 
-  prove every place: Place {
-    if place != stop(made, one) and place != stop(made, other) {
-      has_owner(marked, one, place) and has_owner(marked, other, place)
-    }
-  } by {
-    prove is_settled(made, marked, made.truth.stops.reader_at(place))
-  }
-
+  // Each one's row and column cover the other's two noes.
   owners_combine(made, marked, one)
   owners_combine(made, marked, other)
 }
@@ -382,22 +381,17 @@ proof fn owners_combine(made: Puzzle, marked: Worksheet, reader: Reader) {
     if other != reader { marked.at(:bookmark(other, own)) != true }
   }
 
-  prove every place: Place {
-    if place != own { marked.at(:bookmark(reader, place)) != true }
-  }
-
+  // Five noes in a column or a row give the yes.
   is_spent(made, marked, :only_owner_left(reader, own))
   is_spent(made, marked, :only_bookmark_left(reader, own))
   prove if every other: Reader { other == reader or has_owner(marked, other, own) } {
     Step.only_owner_left(reader, own).premises().all(mark => marked.has(mark))
   }
 
-  prove if every place: Place { place == own or has_owner(marked, reader, place) } {
-    Step.only_bookmark_left(reader, own).premises().all(mark => marked.has(mark))
-  }
-
   if not has_owner(marked, reader, own) { return }
   prove marked.has(Mark { square: :bookmark(reader, own), is_yes: true })
+
+  // The yes gives the rest of its column, and then the rest of its row.
   is_spent(made, marked, :one_owner(reader, own))
   prove every other: Reader {
     if other != reader { has_owner(marked, other, own) }
@@ -410,10 +404,6 @@ proof fn owners_combine(made: Puzzle, marked: Worksheet, reader: Reader) {
   is_spent(made, marked, :one_bookmark(reader, own))
   prove every place: Place {
     if place != own { has_owner(marked, reader, place) }
-  } by {
-    prove Step.one_bookmark(reader, own)
-      .conclusions(made.book.bookmarks)
-      .has(Mark { square: :bookmark(reader, place), is_yes: false })
   }
 }
 
@@ -438,7 +428,6 @@ proof fn coffee_is_used(made: Puzzle, marked: Worksheet, number: PageNumber, rea
   }
 
   (some(bookmark), some(stain)) = (page.bookmark, page.stain) else return
-  prove explains(made.truth, page, made.book.bookmarks)
   found = InCoffee { page: number, bookmark, stain }
   is_spent(made, marked, :own_coffee(found))
   is_spent(made, marked, :rules_out(reader, found))

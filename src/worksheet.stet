@@ -105,12 +105,6 @@ pub fn Worksheet.fill(edit self, marks: [Mark]) {
   }
 
   for done, mark in marks {
-    invariant every square: Square {
-      if not marks[..done].any(other => other.is_about(square)) {
-        @at(square) == (old self).at(square)
-      }
-    }
-
     invariant every answer: Answer {
       if marks.all(other => other.square.takes_mark() and other.agrees_with(answer)) {
         every square: Square {
