@@ -1,5 +1,5 @@
 // Plays book 1 in the built program, PROGRAM, on a terminal of its own: a look at the pages and the
-// edge, a wrong answer, and then the right one.
+// edge, every hint that there is, a wrong answer, and then the right one.
 import exec
 import net
 import settings
@@ -34,10 +34,18 @@ fn main() {
   wait_for(terminal, edit screen, "· 2 ·")
   terminal.add("z".bytes)
   wait_for(terminal, edit screen, "No. 1")
+  terminal.add("wo".bytes)
+  wait_for(terminal, edit screen, "before Bram? Marked yes.")
+  terminal.add("h".bytes)
+  wait_for(terminal, edit screen, "That's untrue, so it's erased.")
+  terminal.add("h".repeat(60).bytes)
+  wait_for(terminal, edit screen, "Now fill in the card.")
+  terminal.add("\x1b".bytes)
+  wait_for(terminal, edit screen, "No. 1")
   terminal.add("\tbfacde356124\r".bytes)
   wait_for(terminal, edit screen, "You had Cleo giving up on page 42")
   terminal.add("\tbfacde356214\r".bytes)
-  wait_for(terminal, edit screen, "Solved in 2 tries")
+  wait_for(terminal, edit screen, "Solved in 2 tries, with")
   terminal.add("q".bytes)
 
   // Read to the end, since it can't end while the terminal's buffer is full.
