@@ -29,12 +29,17 @@ pub fn press(edit state: Game, key: Key) {
         and (old state.card).says(old state.volume.puzzle.truth))
   }
 
-  // The worksheet and the card never change each other. At the ending, she may take a new book.
+  spec takes_book = old state.screen is :ending and key == :char('n')
+  spec takes_hint = old state.screen is :worksheet and key == :char('h')
+
+  // The worksheet and the card never change each other.
   claim if old state.screen is :worksheet { state.card == old state.card }
-  claim if old state.screen is not :worksheet | :ending { state.worksheet == old state.worksheet }
+  claim if old state.screen is not :worksheet and not takes_book {
+    state.worksheet == old state.worksheet
+  }
 
   // Until she asks for a hint, her marks depend on her keys alone, and nothing remarks on them.
-  claim if old state.screen is :worksheet and key != :char('h') {
+  claim if old state.screen is :worksheet and not takes_hint {
     here = (old state.cursor).square()
     every square: Square {
       was = (old state.worksheet).at(square)
@@ -46,8 +51,7 @@ pub fn press(edit state: Game, key: Key) {
     }
   }
 
-  claim if old state.screen is not :ending
-      and not (old state.screen is :worksheet and key == :char('h')) {
+  claim if not takes_book and not takes_hint {
     state.hints_taken == old state.hints_taken
       and state.hint == if state.worksheet == old state.worksheet { old state.hint } else { none }
   }
