@@ -2,7 +2,8 @@
 
 A deduction game for the terminal. A novel comes back to a beach library full of coffee, seawater,
 bookmarks and marginal notes. Work out the order of its six borrowers, and the page where each gave
-up. A wrong answer is met with a page that contradicts it.
+up. A wrong answer is met with a page that contradicts it. There's a worksheet to reason on, and
+hints that explain the next step.
 
     stet build      # writes tmp/main
     tmp/main        # a book at random
@@ -11,24 +12,32 @@ up. A wrong answer is met with a page that contradicts it.
 It needs a window of at least 80 by 24. It looks best in 24-bit color, and can be played with none.
 The first screen gives the rules.
 
-| Key | In the book | On the card |
-|-|-|-|
-| ← → | turn a page | turn the notebook's leaves |
-| ↑ ↓, or the wheel | scroll | choose a row |
-| PgUp, PgDn, Home, End | ten pages, or to a cover | |
-| n, p | the next or previous note or bookmark | |
-| z | zoom out to the book's edge, and back | |
-| j | jot the page in your notebook, or cross it out | |
-| a to f | | put that borrower on this row |
-| 1 to 6, x | | give this row a bookmark, or erase it |
-| Enter | | hand in your answer |
-| Tab | go to the card | go back to the book |
-| ?, q | the rules, quit | the same |
+| Key | In the book | On the card | On the worksheet |
+|-|-|-|-|
+| ← → | turn a page | turn the notebook's leaves | move the cursor |
+| ↑ ↓, or the wheel | scroll | choose a row | move the cursor |
+| PgUp, PgDn, Home, End | ten pages, or to a cover | | |
+| n, p | the next or previous note or bookmark | | |
+| z | zoom out to the book's edge, and back | | |
+| j | jot the page in your notebook, or cross it out | | |
+| a to f | | put that borrower on this row | |
+| 1 to 6 | | give this row a bookmark | |
+| o | | | mark yes |
+| x | | erase this row's bookmark | mark no |
+| Space | turn a page | | erase the mark |
+| h | | | take a hint |
+| Enter | | hand in your answer | open the hint's page |
+| Tab | go to the card | go back to the book | |
+| w | open the worksheet | the same | go back, as Esc does |
+| ?, q | the rules, quit | the same | the same |
+
+On the worksheet, the cursor is in brackets, and the squares that a hint changed are between stars.
 
 ## What's proved
-The proofs reach from the hidden history to the clue behind each caption, and from the card's rows
-to the verdict. They stop short of the wording and the drawing. The game's rules are stated twice:
-of a book by `explains` in src/book.stet, and of the clues alone in src/deduction.stet.
+The proofs reach from the hidden history to the clue behind each caption, from the card's rows to
+the verdict, and from the book and the worksheet to a hint. They stop short of the wording and the
+drawing. The game's rules are stated twice: of a book by `explains` in src/book.stet, and of the
+clues alone in src/deduction.stet.
 
 **The book**
 - It has all of its history's notes and stains, and no others. Nobody writes or spills beyond the
@@ -52,6 +61,24 @@ of a book by `explains` in src/book.stet, and of the clues alone in src/deductio
 - Any other full card opens the book at the first page that it can't explain. The rebuttal is made
   from marks that are on that page, and that the card gets wrong.
 
+**The worksheet**
+- An order square's mirror always has the opposite mark, and the diagonal has none.
+- No key on the worksheet changes the card, and no key in the book or on the card changes the
+  worksheet.
+- Apart from `h`, a key there marks or erases just the cursor's square and its mirror, whatever the
+  answer is, and brings up no hint. A hint stays until the next one, a changed mark or a new book.
+
+**The hints**
+- If any mark is untrue, a hint erases one such mark and its mirror, and changes nothing else. No
+  hint makes an untrue mark, or changes a true one.
+- A step rests on marks that the worksheet has, and on what's really on its clue's page. Any answer
+  that fits just those, given whose stain it is and where the bookmarks are, agrees with the squares
+  that it fills.
+- In every book, a true worksheet that isn't full gets a step that fills an empty square. So from
+  any worksheet, hints alone end with it full and true, and only then say to fill in the card.
+  src/trail.stet has the argument.
+- A hint is counted just when it changes a mark in an unsolved book.
+
 ## What's checked on every book
 A book that fails either check is thrown away as it's made, and it's proved that none gets past.
 - It has no second answer. The search for one is proved to miss none.
@@ -69,6 +96,11 @@ A book that fails either check is thrown away as it's made, and it's proved that
   on generated books, and on every blot, keepsake and reply. Without color, the rim of the largest
   blots can be just a few dots, so there she relies on the caption.
 - That the banner covers only the foot of its own page, in any window and however she scrolls.
+- Which hint comes first, and its words. A tutor with reasoning of its own works out from the
+  captions which kind of step is due, and which pages it has to name. Each kind's sentences, with
+  the marks that they name, are checked on an example.
+- That the worksheet's screen shows its marks, its cursor and its hint, and gives nothing else away.
+  The same keys are played in two books with different answers.
 - That the terminal's keys and wheel reach the game, and that `q` asks before any work is lost.
 - Which key makes which entry on the card, the other keys, and the rest of the screen.
 
@@ -79,6 +111,8 @@ A book that fails either check is thrown away as it's made, and it's proved that
 | objection, puzzle, invent | What a page has against an answer, the check for a second answer, and the generator |
 | layout, deduction | How the marks lie in any book, and the proof that the clues settle it |
 | volume, novel, prose, voices, wordings, keepsake | The printed story, the handwriting and the bookmarks |
-| game, card, notebook, keys | The player's state, and what she can do |
+| step, hint, explanation | The steps of reasoning, the choice of a hint, and the words for it |
+| trail, proofs/invent | The proof that hints can finish every book |
+| game, card, notebook, worksheet, keys | The player's state, and what she can do |
 | clue, captions, rebuttal | What she's told about a page, and the words for it |
 | view, sheet, palette, *_art, *_screen | Drawing |
