@@ -170,15 +170,29 @@ fn all_steps(returned: Book) -> List<Step> {
   claim every step in result { step.is_shown_by(returned) }
   claim every step: Step {
     if step.is_shown_by(returned) { result.has(step) }
-  } by {
-    cases step
   }
 
-  from_notes(returned)
-    + from_furthest_notes(returned)
-    + from_chains()
-    + from_owners()
-    + from_coffee(returned)
+  notes = from_notes(returned) + from_furthest_notes(returned)
+  combining = from_chains() + from_owners()
+  coffee = from_coffee(returned)
+
+  // These steps keep the proof quick.
+  prove every step: Step {
+    if step is :bend(_, _, _) | :ink(_, _, _) | :furthest_note(_, _)
+        and step.is_shown_by(returned) {
+      notes.has(step)
+    }
+  }
+
+  prove every step: Step {
+    if step.page() is none { combining.has(step) }
+  }
+
+  prove every step: Step {
+    if step.is_shown_by(returned) { notes.has(step) or combining.has(step) or coffee.has(step) }
+  }
+
+  notes + combining + coffee
 }
 
 fn from_notes(returned: Book) -> List<Step> {
