@@ -1,19 +1,27 @@
 # Notes
 
 ## Open questions about the spec
-None.
+- Which page "contradicts" an order that's handed in alone? In every book, some wrong orders fit all
+  of the notes, and fail only on a bookmark in coffee whose owner has to be worked out from other
+  pages. In book 7, Edie, Fitz, Dev, Ada, Bram, Cleo is one. Rule 5 needs a page for those too, so
+  they get that bookmark's. Should such a page also go ahead of a later one that contradicts the
+  order by itself? For now it doesn't, since she may not have started on the bookmarks.
 
 ## Rules that must always hold
 1. Every mark follows from one hidden history, so no page ever contradicts the true answer.
 2. Nobody writes or spills beyond the page where they gave up.
 3. A spill marks only what was already in the book, and a note bends only around an earlier one.
 4. The clues allow exactly one answer: one order of borrowers, and one last page for each.
-5. The right answer is accepted, and a wrong one is met with a page that really contradicts it.
+5. The right answer is accepted, and a wrong one is met with a page that really contradicts it. That
+   goes for an order alone, too.
 6. Every clue that the answer depends on can be seen on the screen, even without color.
 7. Every hint is true, and a step follows from just the pages and marks that it names.
 8. In every book, from any worksheet, hints alone end with it full and true.
-9. Until she asks for a hint or hands in the card, the worksheet gives away nothing that the
+9. Until she asks for a hint or hands anything in, the worksheet gives away nothing that the
    captions don't.
+10. Handing in the order alone never solves the book, and never changes an entry on the card or a
+    mark on the worksheet.
+11. A full card is judged as a whole, whatever she has handed in before.
 
 ## Other rules
 - A book has 240 pages, and nobody finishes it. The same six people borrow every book.
@@ -32,7 +40,8 @@ None.
 - What a note says, apart from an apology, is no clue, and nor is what a bookmark is made of.
 - The card is a list, so moving a borrower to a row shifts those in between.
 - A wrong answer gets the first page that contradicts it. The rebuttal stays at the foot of that page
-  until she hands in another card. She may try as often as she likes.
+  until she hands in again. She may try as often as she likes. Each time counts as a try, for a full
+  card or an order alone, unless the book is already solved.
 - Closing the rules returns her to the screen that she came from, even the ending. Once she leaves
   the ending for the book, she gets back to it only by handing in the true answer again.
 - Nothing is saved. So `q` asks first if an unsolved book has anything on its card, in its notebook
@@ -42,6 +51,18 @@ None.
 - A book's number is any positive 64-bit integer, and a random one is at most 99,999. At the ending,
   `n` opens the next number.
 - A terminal with only 16 colors gets none. Without color, only a blot's rim is drawn.
+
+### The order alone
+- Enter on a card where anyone lacks a bookmark hands in the order alone. The bookmarks that she has
+  dealt aren't judged.
+- A wrong order gets the first page that contradicts it by itself, whoever left the bookmarks. That's
+  a page with a note, or a bookmark that's stained by the coffee of the borrower she put first.
+- If there's no such page, it gets the first bookmark in coffee whose real owner she put on the wrong
+  side of the spiller.
+- A rebuttal of an order never names a bookmark's owner. It says "whoever left this bookmark".
+- The right order leaves her on the card, which says so, and takes away any banner. The message stays
+  until she changes the order or fills the card, and undoing that doesn't bring it back. A key that
+  leaves the order as it was doesn't dismiss it.
 
 ### The worksheet
 - It opens from the book, the edge or the card, and closes to the same place. It shows the open
