@@ -65,6 +65,16 @@ pub fn to_turns(page: Page, turns: Ranking) -> Objection? {
   :ink(note, stain)
 }
 
+// Whether the page contradicts an order by itself, whoever left the bookmarks.
+pub fn rules_out_order(page: Page, turns: Ranking) -> Bool {
+  if to_turns(page, turns) is not none { return true }
+
+  // Nobody can have left a bookmark before the first borrower's spill.
+  page.bookmark?.is_stained == true
+    and page.stain is some(stain)
+    and turns.place_of(stain.spiller) == 0
+}
+
 pub fn to_stops(page: Page, stops: Ranking, bookmarks: BookmarkPages) -> Objection? {
   beyond = try page.notes.first_where(note => bookmarks[stops.place_of(note.writer)] < page.number)
   :wrote_beyond(beyond.writer)

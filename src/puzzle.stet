@@ -106,3 +106,18 @@ pub fn Puzzle.contradict(self, guess: Answer) -> Contradiction? {
 
   first_contradiction(@book, guess)
 }
+
+// Returns none for the right order. She can check a page that rules out her order by itself without
+// knowing whose bookmark is whose, so one of those goes first.
+pub fn Puzzle.contradict_order(self, turns: Ranking) -> Contradiction? {
+  guess = Answer { ..@truth, turns }
+  for index, page in @book.pages {
+    if objection.rules_out_order(page, turns)
+        and objection.to_answer(page, guess, @book.bookmarks) is some(reason) {
+      return Contradiction { page: index + 1, reason }
+    }
+  }
+
+  // The notes never settle the order, so it can still be wrong about a bookmark's real owner.
+  @contradict(guess)
+}

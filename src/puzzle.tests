@@ -1,5 +1,5 @@
 import ./samples {
-  answer_of, sample_history, sample_puzzle, true_stops, true_turns, unmarked_history,
+  answer_of, ranking, sample_history, sample_puzzle, true_stops, true_turns, unmarked_history,
 }
 
 test "a book with too few marks isn't a puzzle" { expect Puzzle.of(unmarked_history()) is none }
@@ -21,13 +21,28 @@ test "a wrong answer is met with the first page that contradicts it" {
 
 test "every wrong order is contradicted, and so is every wrong set of stops" {
   puzzle = sample_puzzle()
-  accepted = all_rankings().flat_map(ranking => {
+  accepted = all_rankings().flat_map(other => {
     guesses: List<Answer> = [
-      Answer { ..puzzle.truth, turns: ranking },
-      Answer { ..puzzle.truth, stops: ranking },
+      Answer { ..puzzle.truth, turns: other },
+      Answer { ..puzzle.truth, stops: other },
     ]
     guesses.filter(guess => puzzle.contradict(guess) is none)
   })
 
   expect accepted == [puzzle.truth, puzzle.truth]
+}
+
+test "only the true order is accepted alone" {
+  puzzle = sample_puzzle()
+  accepted = all_rankings().filter(turns => puzzle.contradict_order(turns) is none)
+  expect accepted == [ranking(true_turns)]
+}
+
+test "an order that fits every note is met with the bookmark that it gets wrong" {
+  expect sample_puzzle().contradict_order(ranking("cafebd"))?.page == 30
+}
+
+test "a page that rules out an order by itself goes before a bookmark whose owner is needed" {
+  expect sample_puzzle().contradict(answer_of("cafdeb", true_stops))?.page == 30
+  expect sample_puzzle().contradict_order(ranking("cafdeb"))?.page == 35
 }
