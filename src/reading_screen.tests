@@ -112,9 +112,13 @@ test "no rebuttal's banner reaches the rows that hold the marks" {
   ]
   for reason in reasons {
     for order in ["abcdef", "fedcba"] {
-      text = rebuttal.explain(reason, answer_of(order, order), [234, 235, 236, 237, 238, 239])
+      guess = answer_of(order, order)
       var art = Sheet.new(page_art.width, page_art.height)
-      add_banner(edit art, text)
+      add_banner(edit art, rebuttal.explain(reason, guess, [234, 235, 236, 237, 238, 239]))
+      if reason is :bookmark(_, _, _) {
+        add_banner(edit art, rebuttal.explain_order(reason, guess.turns))
+      }
+
       expect legibility.plain_rows(art).first_items(clear_rows).all(row => row.is_blank())
     }
   }

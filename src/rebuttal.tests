@@ -1,7 +1,9 @@
+import arrays
 import ./book { Book, Page }
 import ./invent { BookNumber }
 import ./objection
-import ./samples { answer_of, sample_puzzle, true_stops, true_turns }
+import ./puzzle { Puzzle }
+import ./samples { answer_of, ranking, sample_puzzle, true_stops, true_turns }
 
 fn rebuttal_of(turns: Str, stops: Str) -> Text {
   sample = sample_puzzle()
@@ -27,6 +29,31 @@ test "a bookmark's rebuttal names the owner that she gave it" {
     == "You gave this bookmark to Bram and put Bram after Edie, but {fact}."
   expect rebuttal_of(true_turns, "eadcfb")
     == "You gave this bookmark to Edie, but {fact}, and a bookmark goes in last."
+}
+
+fn rebuttal_of_order(made: Puzzle, initials: Str) -> (Int, Text) {
+  found = made.contradict_order(ranking(initials)) else panic("the order is wrong")
+  (found.page, explain_order(found.reason, ranking(initials)))
+}
+
+test "an order's rebuttal doesn't name a bookmark's owner" {
+  expect rebuttal_of_order(sample_puzzle(), "cafebd")
+    == (
+      30,
+      "You put Edie before whoever left this bookmark, but it's stained by the coffee that Edie spilled on page 33.",
+    )
+  expect rebuttal_of_order(invent.new_puzzle(7), "efdabc")
+    == (
+      114,
+      "You put Dev after whoever left this bookmark, but it's clean, on top of the coffee that Dev spilled on page 117.",
+    )
+}
+
+test "a stained bookmark rules out putting its spiller first, ahead of a later note" {
+  made = invent.new_puzzle(3)
+  (page, text) = rebuttal_of_order(made, "facebd")
+  expect page == 149 and text.starts_with("You put Fitz before whoever left this bookmark,")
+  expect objection.to_turns(made.book.page(152), ranking("facebd")) is not none
 }
 
 // The rest of this file works out what may truthfully be said against a guess. It starts from the
@@ -131,4 +158,66 @@ test "every form of rebuttal comes up, and is true" {
   }
 
   expect texts.any(text => text.contains("and put") and text.contains("stained"))
+}
+
+// The first page that no dealing of the bookmarks can explain, or else the first that the true one
+// can't. Just one bookmark matters on a page, so six dealings that pass each one round will do.
+fn page_against_order(made: Puzzle, turns: Ranking) -> read Page? {
+  (returned, stops) = (made.book, made.truth.stops)
+  guesses = List.filled_by(6, shift => Answer {
+    turns,
+    stops: Ranking { places: arrays.map(stops.places, place => (place + shift) % 6) },
+  })
+
+  returned.pages.first_where(page => {
+    guesses.all(guess => not truthful_rebuttals(returned, page, guess).is_empty())
+  })
+    else returned.pages.first_where(
+      page => not truthful_rebuttals(returned, page, guesses[0]).is_empty()
+    )
+}
+
+fn check_order(made: Puzzle, turns: Ranking) {
+  found = made.contradict_order(turns)
+  expect (found is none) == (turns == made.truth.turns)
+  expect found?.page == page_against_order(made, turns)?.number
+  some(wrong) = found else return
+
+  page = made.book.page(wrong.page)
+  guess = Answer { ..made.truth, turns }
+  text = explain_order(wrong.reason, turns)
+  if page.bookmark is some(bookmark) and page.stain is some(stain) {
+    spiller = made.book.page(stain.source).notes[0].writer
+    lead = turn_of(guess, spiller) - turn_of(guess, guess.stops.reader_at(bookmark.place))
+    expect if bookmark.is_stained { lead < 0 } else { lead > 0 }
+    (side, look) = if bookmark.is_stained {
+      ("before", "stained by")
+    } else {
+      ("after", "clean, on top of")
+    }
+
+    fact = "it's {look} the coffee that {spiller.title} spilled on page {stain.source}"
+    expect text == "You put {spiller.title} {side} whoever left this bookmark, but {fact}."
+  } else {
+    expect truthful_rebuttals(made.book, page, guess).has(text) and text.starts_with("You put")
+  }
+}
+
+// In books 24 and 81, it takes a second bookmark in coffee to tell who can have left the first.
+test "every wrong order of a book gets the page that's due, and a true rebuttal" {
+  made = invent.new_puzzle(each(3, 7, 24, 81))
+  for turns in answer.all_rankings() { check_order(made, turns) }
+}
+
+test "in any book, so does any order, and each that fits the notes" (
+  number: BookNumber,
+  turns: Ranking,
+) {
+  made = invent.new_puzzle(number)
+  check_order(made, turns)
+  for other in answer.all_rankings() {
+    if made.book.pages.all(page => objection.to_turns(page, other) is none) {
+      check_order(made, other)
+    }
+  }
 }
