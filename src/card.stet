@@ -1,5 +1,5 @@
 // The borrowers' card, on which the player builds her answer.
-import ./answer { Answer, Place, Reader, ranking_of, reader_count }
+import ./answer { Answer, Place, Ranking, Reader, ranking_of, reader_count }
 
 pub data Entry { reader: Reader, bookmark: Place? = none }
 
@@ -92,20 +92,19 @@ pub fn Card.enter_bookmark(edit self, bookmark: Place) {
 
 pub fn Card.erase_bookmark(edit self) { @entries[@row].bookmark = none }
 
+pub fn Card.order(self) -> Ranking {
+  var turns: [Place; reader_count] = [0; reader_count]
+  for turn, entry in @entries { turns[Int(entry.reader)] = turn }
+  ranking_of(turns) else panic("everyone is on the card once")
+}
+
 // Returns none until everyone has a bookmark.
 pub fn Card.answer(self) -> Answer? {
   claim never panics
   claim (result is not none) == @is_full()
   claim every guess: Answer { (result == guess) == @says(guess) }
 
-  var turns: [Place; reader_count] = [0; reader_count], stops = copy turns
-  for turn, entry in @entries {
-    turns[Int(entry.reader)] = turn
-    stops[Int(entry.reader)] = try entry.bookmark
-  }
-
-  Answer {
-    turns: ranking_of(turns) else panic("everyone is on the card once"),
-    stops: ranking_of(stops) else panic("no two readers share a bookmark"),
-  }
+  var stops: [Place; reader_count] = [0; reader_count]
+  for entry in @entries { stops[Int(entry.reader)] = try entry.bookmark }
+  Answer { turns: @order(), stops: ranking_of(stops) else panic("no two readers share a bookmark") }
 }

@@ -17,7 +17,7 @@ const faint = Pen { color: sheet.faint_print }
 const ordinals = ["1st", "2nd", "3rd", "4th", "5th", "6th"]
 
 pub fn draw(edit screen: Sheet, state: Game) {
-  screen.paste(1, 0, draw_large(state.card, state.volume))
+  screen.paste(1, 0, draw_large(state.card, state.volume, state.is_order_confirmed))
   add_notebook(edit screen, state.notebook, state.volume, 10)
 }
 
@@ -46,7 +46,7 @@ fn add_notebook(edit screen: Sheet, jotted: Notebook, borrowed: Volume, top: Int
   }
 }
 
-fn draw_large(filled: Card, borrowed: Volume) -> Sheet {
+fn draw_large(filled: Card, borrowed: Volume, is_order_confirmed: Bool) -> Sheet {
   var art = Sheet.new(78, 9, manila)
   art.write(2, 0, "BEACH LIBRARY  ·  {borrowed.novel.title}  ·  No. {borrowed.number}", heading)
   art.write(8, 1, "Borrower    Gave up at                     Bookmarks", faint)
@@ -59,13 +59,14 @@ fn draw_large(filled: Card, borrowed: Volume) -> Sheet {
     art.write(20, 2 + row, stop, plain)
   }
 
-  is_full = filled.answer() is not none
-  art.write(
-    3,
-    8,
-    if is_full { "Press Enter to hand it in." } else { "Give everyone a bookmark, to hand it in." },
-    faint,
-  )
+  if is_order_confirmed {
+    art.write(3, 8, "That's the right order. Now give everyone a bookmark.", heading)
+  } else if filled.answer() is none {
+    art.write(3, 8, "Enter hands in the order alone.", faint)
+  } else {
+    art.write(3, 8, "Press Enter to hand it in.", faint)
+  }
+
   for place in 0..reader_count {
     is_taken = filled.entries.any(entry => entry.bookmark == place)
     art.write(

@@ -1,5 +1,5 @@
 // Where the player is, and what she can do.
-import ./answer { Answer, reader_count }
+import ./answer { Answer, Place, Reader, reader_count }
 import ./book { PageNumber, page_count }
 import ./card { Card }
 import ./hint { Hint }
@@ -24,7 +24,7 @@ pub type Game {
   pub readonly screen: Screen = :rules,
   behind_rules: Screen = :reading,
   behind_worksheet: Screen = :reading,
-  pub card: Card = Card.new(),
+  pub readonly card: Card = Card.new(),
   pub notebook: Notebook = Notebook.new(),
   pub readonly worksheet: Worksheet = Worksheet.new(),
   pub cursor: Cursor = Cursor {},
@@ -33,6 +33,8 @@ pub type Game {
   pub readonly hints_taken: Size = 0,
   pub readonly is_solved: Bool = false,
   pub readonly rebuttal: Rebuttal? = none,
+  // She has handed in the right order alone, and hasn't since changed it or filled the card.
+  pub readonly is_order_confirmed: Bool = false,
   pub readonly loans_replayed: Size = 0,
   pub is_confirming_quit: Bool = false,
   // The pages form one long strip, and this many rows of it are above the reading position.
@@ -96,6 +98,21 @@ pub fn Game.previous_mark(edit self) {
   }
 }
 
+pub fn Game.move_pencil(edit self, rows: Int) { @card.move_pencil(rows) }
+
+pub fn Game.enter_reader(edit self, reader: Reader) {
+  before = @card.order()
+  @card.enter_reader(reader)
+  if @card.order() != before { @is_order_confirmed = false }
+}
+
+pub fn Game.enter_bookmark(edit self, bookmark: Place) {
+  @card.enter_bookmark(bookmark)
+  if @card.answer() is not none { @is_order_confirmed = false }
+}
+
+pub fn Game.erase_bookmark(edit self) { @card.erase_bookmark() }
+
 // Marks the square under the cursor, or erases it if `mark` is none.
 pub fn Game.mark_square(edit self, mark: Bool?) {
   before = copy @worksheet
@@ -120,12 +137,11 @@ pub fn Game.follow_hint(edit self) {
   @screen = :reading
 }
 
-// Does nothing until the card is full.
+// Hands in the order alone, unless the card is full.
 pub fn Game.hand_in(edit self) {
   require @screen is :card
   claim (@screen is :ending) == (old @card).says(@volume.puzzle.truth)
   claim @is_solved == (old @is_solved or (old @card).says(@volume.puzzle.truth))
-  claim if not (old @card).is_full() { identical(self, old self) }
   claim identical(@volume, old @volume) and @card == old @card
 
   // A wrong answer leaves the book open at the first page that it can't explain.
@@ -149,8 +165,8 @@ pub fn Game.hand_in(edit self) {
     }
   }
 
-  guess = @card.answer() else return
   if not @is_solved { @attempts += 1 }
+  guess = @card.answer() else return @hand_in_order()
   found = @volume.puzzle.contradict(guess) else {
     @is_solved = true
     @rebuttal = none
@@ -159,9 +175,23 @@ pub fn Game.hand_in(edit self) {
     return
   }
 
-  text = rebuttal.explain(found.reason, guess, @volume.puzzle.book.bookmarks)
-  @rebuttal = Rebuttal { page: found.page, text }
-  @open_at(found.page)
+  @rebut(found.page, rebuttal.explain(found.reason, guess, @volume.puzzle.book.bookmarks))
+}
+
+fn Game.hand_in_order(edit self) {
+  turns = @card.order()
+  found = @volume.puzzle.contradict_order(turns) else {
+    @is_order_confirmed = true
+    @rebuttal = none
+    return
+  }
+
+  @rebut(found.page, rebuttal.explain_order(found.reason, turns))
+}
+
+fn Game.rebut(edit self, page: PageNumber, take text: Text) {
+  @rebuttal = Rebuttal { page, text }
+  @open_at(page)
   @screen = :reading
 }
 

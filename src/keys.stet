@@ -116,13 +116,13 @@ fn leaf_through(edit state: Game, key: Key) {
 
 fn press_on_card(edit state: Game, key: Key) {
   match key {
-    :up => state.card.move_pencil(-1)
-    :down => state.card.move_pencil(1)
+    :up => state.move_pencil(-1)
+    :down => state.move_pencil(1)
     :char(initial) if initial is 'a'..='f' | 'A'..='F' => {
-      state.card.enter_reader(Reader.all[Int(initial.lower_ascii()) - Int('a')])
+      state.enter_reader(Reader.all[Int(initial.lower_ascii()) - Int('a')])
     }
-    :char(digit) if digit is '1'..='6' => state.card.enter_bookmark(Int(digit) - Int('1'))
-    :char('x') | :backspace | :delete => state.card.erase_bookmark()
+    :char(digit) if digit is '1'..='6' => state.enter_bookmark(Int(digit) - Int('1'))
+    :char('x') | :backspace | :delete => state.erase_bookmark()
     :left | :page_up => state.notebook.turn_leaves(-1)
     :right | :page_down => state.notebook.turn_leaves(1)
     :enter => state.hand_in()

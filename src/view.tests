@@ -71,9 +71,10 @@ test "what she puts on the card stays beside the page" {
   expect she.press("\t" + up + "x\t").contains("1st Fitz  p. ?")
 }
 
-test "a card that isn't full can't be handed in" {
+test "a card that lacks one bookmark hands in the order alone" {
   var she = Player.new()
-  expect she.press("\t12345\r").contains("Give everyone a bookmark") and she.state.attempts == 0
+  expect she.press("\t12345").contains("Enter hands in the order alone.")
+  expect she.press("\r").contains("NOT SO. You put") and she.state.attempts == 1
 }
 
 test "the right answer ends the game" {
