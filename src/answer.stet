@@ -35,6 +35,18 @@ pub fn Ranking.reader_at(self, place: Place) -> Reader {
     else panic("six readers fill all six places")
 }
 
+pub spec fn swapped(ranking: Ranking, one: Reader, other: Reader) -> Ranking {
+  claim every reader: Reader {
+    result.place_of(reader) == ranking.place_of(
+      if reader == one { other } else if reader == other { one } else { reader }
+    )
+  }
+
+  var places = ranking.places
+  places.swap(Int(one), Int(other))
+  Ranking { places }
+}
+
 // `turns` says when each reader had the book, and `stops` says which bookmark each one left.
 pub data Answer { turns: Ranking, stops: Ranking }
 

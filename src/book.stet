@@ -1,5 +1,5 @@
 // The book as it comes back to the library. It has only what the player can see.
-import ./answer { Answer, Place, Reader, reader_count }
+import ./answer { Answer, Place, Ranking, Reader, reader_count }
 
 pub const page_count = 240
 
@@ -57,6 +57,11 @@ pub spec fn explains(answer: Answer, page: Page, bookmarks: BookmarkPages) -> Bo
 
 pub spec fn explains_book(answer: Answer, book: Book) -> Bool {
   every page in book.pages { explains(answer, page, book.bookmarks) }
+}
+
+// Taken by itself, could this page follow from the order, with some dealing of the bookmarks?
+pub spec fn allows_order(turns: Ranking, page: Page, bookmarks: BookmarkPages) -> Bool {
+  any stops: Ranking { explains(Answer { turns, stops }, page, bookmarks) }
 }
 
 pub spec fn nobody_writes_beyond_their_stop(

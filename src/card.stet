@@ -28,6 +28,10 @@ pub spec fn Card.says(self, guess: Answer) -> Bool {
   }
 }
 
+pub spec fn Card.says_order(self, turns: Ranking) -> Bool {
+  every row, entry in @entries { turns.place_of(entry.reader) == row }
+}
+
 spec fn Card.is_above(self, first: Reader, second: Reader) -> Bool {
   any row in 0..reader_count {
     @entries[row].reader == second and any above in 0..row { @entries[above].reader == first }
@@ -93,6 +97,9 @@ pub fn Card.enter_bookmark(edit self, bookmark: Place) {
 pub fn Card.erase_bookmark(edit self) { @entries[@row].bookmark = none }
 
 pub fn Card.order(self) -> Ranking {
+  claim never panics
+  claim every turns: Ranking { (result == turns) == @says_order(turns) }
+
   var turns: [Place; reader_count] = [0; reader_count]
   for turn, entry in @entries { turns[Int(entry.reader)] = turn }
   ranking_of(turns) else panic("everyone is on the card once")

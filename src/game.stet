@@ -1,5 +1,5 @@
 // Where the player is, and what she can do.
-import ./answer { Answer, Place, Reader, reader_count }
+import ./answer { Answer, Place, Ranking, Reader, reader_count }
 import ./book { PageNumber, page_count }
 import ./card { Card }
 import ./hint { Hint }
@@ -43,6 +43,10 @@ pub type Game {
   claim @scroll <= max_scroll
   // Hints can finish this book.
   claim trail.is_laid(@volume.puzzle)
+  // She's only ever told that the true order is right, and only while a bookmark is missing.
+  claim if @is_order_confirmed {
+    @card.says_order(@volume.puzzle.truth.turns) and not @card.is_full()
+  }
   // The ending gives the answer away.
   claim if @screen is :ending or @behind_rules is :ending or @behind_worksheet is :ending {
     @is_solved
@@ -143,6 +147,35 @@ pub fn Game.hand_in(edit self) {
   claim (@screen is :ending) == (old @card).says(@volume.puzzle.truth)
   claim @is_solved == (old @is_solved or (old @card).says(@volume.puzzle.truth))
   claim identical(@volume, old @volume) and @card == old @card
+  claim @worksheet == old @worksheet
+  claim @attempts == old @attempts + if old @is_solved { 0 } else { 1 }
+
+  // The right order alone leaves her on the card, confirmed and with no banner.
+  claim @is_order_confirmed
+    == (not @card.is_full() and @card.says_order(@volume.puzzle.truth.turns))
+  claim if @is_order_confirmed { @screen is :card and @rebuttal is none }
+
+  // A wrong one opens the book at its page, with a fair objection. None of her bookmarks come into
+  // it.
+  claim every turns: Ranking {
+    made = @volume.puzzle
+    if not @card.is_full() and @card.says_order(turns) and turns != made.truth.turns {
+      @screen is :reading
+        and made.refutes_order_at(turns, @page_number())
+        and @rebuttal is some(shown)
+        and shown.page == @page_number()
+        and any reason: Objection {
+          reason is not :wrote_beyond(_)
+            and objection.is_fair(
+              reason,
+              made.book.page(shown.page),
+              Answer { ..made.truth, turns },
+              made.book.bookmarks,
+            )
+            and shown.text == rebuttal.explain_order(reason, turns)
+        }
+    }
+  }
 
   // A wrong answer leaves the book open at the first page that it can't explain.
   claim every guess: Answer {
@@ -179,6 +212,8 @@ pub fn Game.hand_in(edit self) {
 }
 
 fn Game.hand_in_order(edit self) {
+  proved require not @card.is_full()
+
   turns = @card.order()
   found = @volume.puzzle.contradict_order(turns) else {
     @is_order_confirmed = true

@@ -38,6 +38,15 @@ pub fn press(edit state: Game, key: Key) {
     state.worksheet == old state.worksheet
   }
 
+  // Only handing it in confirms an order, and that lasts until she changes it or fills the card.
+  claim if not takes_book {
+    is_handed_in = old state.screen is :card and key == :enter
+    state.is_order_confirmed
+      == ((old state.is_order_confirmed or is_handed_in)
+        and state.card.says_order(state.volume.puzzle.truth.turns)
+        and not state.card.is_full())
+  }
+
   // Until she asks for a hint, her marks depend on her keys alone, and nothing remarks on them.
   claim if old state.screen is :worksheet and not takes_hint {
     here = (old state.cursor).square()

@@ -1,6 +1,6 @@
 // A book that has exactly one answer, and the verdict on a guess.
-import ./answer { Answer, Ranking, all_rankings }
-import ./book { Book, Page, PageNumber, Stain, explains, explains_book }
+import ./answer { Answer, Ranking, all_rankings, swapped }
+import ./book { Book, Page, PageNumber, Stain, allows_order, explains, explains_book }
 import ./history { History }
 import ./layout
 import ./objection { Objection }
@@ -107,11 +107,42 @@ pub fn Puzzle.contradict(self, guess: Answer) -> Contradiction? {
   first_contradiction(@book, guess)
 }
 
+// It's the first page that rules out the order by itself. If none does, it's the first that the
+// order can't explain when everyone is given their true bookmark.
+pub spec fn Puzzle.refutes_order_at(self, turns: Ranking, number: PageNumber) -> Bool {
+  if every other: PageNumber { allows_order(turns, @book.page(other), @book.bookmarks) } {
+    every other in 1..=number {
+      explains(Answer { ..@truth, turns }, @book.page(other), @book.bookmarks) == (other < number)
+    }
+  } else {
+    every other in 1..=number {
+      allows_order(turns, @book.page(other), @book.bookmarks) == (other < number)
+    }
+  }
+}
+
 // Returns none for the right order. She can check a page that rules out her order by itself without
 // knowing whose bookmark is whose, so one of those goes first.
 pub fn Puzzle.contradict_order(self, turns: Ranking) -> Contradiction? {
+  claim (result is none) == (turns == @truth.turns)
+  claim if result is some(found) {
+    @refutes_order_at(turns, found.page)
+      and found.reason is not :wrote_beyond(_)
+      and objection.is_fair(
+        found.reason,
+        @book.page(found.page),
+        Answer { ..@truth, turns },
+        @book.bookmarks,
+      )
+  }
+
   guess = Answer { ..@truth, turns }
   for index, page in @book.pages {
+    invariant every earlier in 1..=index {
+      allows_order(turns, @book.page(earlier), @book.bookmarks)
+    }
+
+    proof ruling_out_is_exact(self, turns, index + 1)
     if objection.rules_out_order(page, turns)
         and objection.to_answer(page, guess, @book.bookmarks) is some(reason) {
       return Contradiction { page: index + 1, reason }
@@ -120,4 +151,24 @@ pub fn Puzzle.contradict_order(self, turns: Ranking) -> Contradiction? {
 
   // The notes never settle the order, so it can still be wrong about a bookmark's real owner.
   @contradict(guess)
+}
+
+proof fn ruling_out_is_exact(made: Puzzle, turns: Ranking, number: PageNumber) {
+  spec page = made.book.page(number)
+  claim objection.rules_out_order(page, turns) != allows_order(turns, page, made.book.bookmarks)
+
+  (stops, bookmarks) = (made.truth.stops, made.book.bookmarks)
+  prove explains(made.truth, page, bookmarks)
+  prove layout.fits_its_margin(page) and layout.has_a_cause_for_each_mark(page)
+  (some(bookmark), some(stain)) = (page.bookmark, page.stain) else {
+    prove objection.rules_out_order(page, turns)
+      != explains(Answer { turns, stops }, page, bookmarks)
+    return
+  }
+
+  // A stained bookmark could be the first borrower's, and a clean one the spiller's own.
+  owner = if bookmark.is_stained { turns.reader_at(0) } else { stain.spiller }
+  dealt = swapped(stops, owner, stops.reader_at(bookmark.place))
+  prove objection.rules_out_order(page, turns)
+    != explains(Answer { turns, stops: dealt }, page, bookmarks)
 }

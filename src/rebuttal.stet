@@ -26,6 +26,8 @@ pub fn explain(reason: Objection, guess: Answer, bookmarks: BookmarkPages) -> Te
 // For an order that's handed in alone. It doesn't name a bookmark's owner, which is hers to work
 // out.
 pub fn explain_order(reason: Objection, turns: Ranking) -> Text {
+  proved require reason is not :wrote_beyond(_)
+
   match reason {
     :wrote_beyond(_) => panic("an order doesn't say where anyone gave up")
     :bends(later, earlier) => {

@@ -3,7 +3,7 @@
 // Having one answer isn't enough for that, since a book could need her to try out cases. But an
 // invented book's notes leave only two things open. Swapping either one gives a wrong answer, so
 // some bookmark in coffee has to contradict it, and one of those bookmarks then gives a step.
-import ./answer { Answer, Place, Ranking, Reader, reader_count }
+import ./answer { Answer, Place, Reader, reader_count, swapped }
 import ./book { Book, Page, PageNumber, explains, page_count }
 import ./layout
 import ./puzzle { Puzzle }
@@ -161,18 +161,6 @@ spec fn parts_owners(made: Puzzle, page: Page, one: Reader, other: Reader) -> Bo
   stain.liquid is :coffee
     and (bookmark.place == stop(made, one) or bookmark.place == stop(made, other))
     and made.truth.is_before(one, stain.spiller) != made.truth.is_before(other, stain.spiller)
-}
-
-spec fn swapped(ranking: Ranking, one: Reader, other: Reader) -> Ranking {
-  claim every reader: Reader {
-    result.place_of(reader) == ranking.place_of(
-      if reader == one { other } else if reader == other { one } else { reader }
-    )
-  }
-
-  var places = ranking.places
-  places.swap(Int(one), Int(other))
-  Ranking { places }
 }
 
 proof fn coffee_parts_neighbors(made: Puzzle, marked: Worksheet, first: Reader, second: Reader) {
