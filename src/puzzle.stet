@@ -159,7 +159,6 @@ proof fn ruling_out_is_exact(made: Puzzle, turns: Ranking, number: PageNumber) {
 
   (stops, bookmarks) = (made.truth.stops, made.book.bookmarks)
   prove explains(made.truth, page, bookmarks)
-  prove layout.fits_its_margin(page) and layout.has_a_cause_for_each_mark(page)
   (some(bookmark), some(stain)) = (page.bookmark, page.stain) else {
     prove objection.rules_out_order(page, turns)
       != explains(Answer { turns, stops }, page, bookmarks)
