@@ -2,8 +2,8 @@
 
 A deduction game for the terminal. A novel comes back to a beach library full of coffee, seawater,
 bookmarks and marginal notes. Work out the order of its six borrowers, and the page where each gave
-up. A wrong answer is met with a page that contradicts it. There's a worksheet to reason on, and
-hints that explain the next step.
+up. A wrong answer is met with a page that contradicts it. You can try the order by itself, before
+you deal the bookmarks. There's a worksheet to reason on, and hints that explain the next step.
 
     stet build      # writes tmp/main
     tmp/main        # a book at random
@@ -26,7 +26,7 @@ The first screen gives the rules.
 | x | | erase this row's bookmark | mark no |
 | Space | turn a page | | erase the mark |
 | h | | | take a hint |
-| Enter | | hand in your answer | open the hint's page |
+| Enter | | hand in your answer, or the order alone if anyone lacks a bookmark | open the hint's page |
 | Tab | go to the card | go back to the book | |
 | w | open the worksheet | the same | go back, as Esc does |
 | ?, q | the rules, quit | the same | the same |
@@ -61,6 +61,16 @@ clues alone in src/deduction.stet.
 - Any other full card opens the book at the first page that it can't explain. The rebuttal is made
   from marks that are on that page, and that the card gets wrong.
 
+**The order alone**
+- Enter on a card that isn't full never solves the book, and changes neither the card nor the
+  worksheet. Like a full card, it counts as a try unless the book is solved.
+- The true order leaves her on the card, confirmed and with no rebuttal. No other order is ever
+  confirmed. That lasts just until she changes the order, fills the card or takes a new book, and
+  only handing it in brings it back.
+- Any other order opens the book at the first page that no dealing of the bookmarks can explain. If
+  there's none, it's the first that the true dealing can't. The rebuttal is made from marks that are
+  on that page, and that the order gets wrong when everyone has their true bookmark.
+
 **The worksheet**
 - An order square's mirror always has the opposite mark, and the diagonal has none.
 - No key on the worksheet changes the card, and no key in the book or on the card changes the
@@ -92,6 +102,7 @@ A book that fails either check is thrown away as it's made, and it's proved that
 - The words. Every possible caption is read back as its clue, and rebuttals are compared with what
   the page and the guess show. A solver with reasoning of its own solves generated books from their
   captions, and five books from the screen.
+- That an order's rebuttal names no bookmark's owner, and that the card shows the right message.
 - That the marks are drawn, show without color, and stay clear of a rebuttal's banner. This is tried
   on generated books, and on every blot, keepsake and reply. Without color, the rim of the largest
   blots can be just a few dots, so there she relies on the caption.
