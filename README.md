@@ -65,7 +65,7 @@ clues alone in src/deduction.stet.
 - Enter on a card that isn't full never solves the book, and changes neither the card nor the
   worksheet. Like a full card, it counts as a try unless the book is solved.
 - The true order leaves her on the card, confirmed and with no rebuttal. No other order is ever
-  confirmed. That lasts just until she changes the order, fills the card or takes a new book, and
+  confirmed. Within a book, that lasts just until she changes the order or fills the card, and
   only handing it in brings it back.
 - Any other order opens the book at the first page that no dealing of the bookmarks can explain. If
   there's none, it's the first that the true dealing can't. The rebuttal is made from marks that are
