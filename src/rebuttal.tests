@@ -1,4 +1,3 @@
-import arrays
 import ./book { Book, Page }
 import ./invent { BookNumber }
 import ./objection
@@ -163,10 +162,11 @@ test "every form of rebuttal comes up, and is true" {
 // The first page that no dealing of the bookmarks can explain, or else the first that the true one
 // can't. Just one bookmark matters on a page, so six dealings that pass each one round will do.
 fn page_against_order(made: Puzzle, turns: Ranking) -> read Page? {
-  (returned, stops) = (made.book, made.truth.stops)
-  guesses = List.filled_by(6, shift => Answer {
-    turns,
-    stops: Ranking { places: arrays.map(stops.places, place => (place + shift) % 6) },
+  returned = made.book
+  guesses = List.filled_by(6, shift => {
+    var places = made.truth.stops.places
+    for edit place in places { place = (place + shift) % 6 }
+    Answer { turns, stops: Ranking { places } }
   })
 
   returned.pages.first_where(page => {
