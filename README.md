@@ -34,14 +34,16 @@ The first screen gives the rules.
 On the worksheet, the cursor is in brackets, and the squares that a hint changed are between stars.
 
 ## What's proved
-The proofs reach from the hidden history to the clue behind each caption, from the card's rows to
-the verdict, and from the book and the worksheet to a hint. They stop short of the wording and the
-drawing. The game's rules are stated twice: of a book by `explains` in src/book.stet, and of the
-clues alone in src/deduction.stet.
+The proofs cover what's in a book, how a card is judged, and what a hint does. The words and the
+drawing are only tested. Keys are covered only where a rule below mentions them. So it's only tested
+that Enter does nothing but hand in the card, and that `h` does nothing but give a hint.
+
+The proofs state the game's rules twice: for a book in src/book.stet (`explains`), and for its clues
+in src/deduction.stet. A clue is what a page's caption tells her, before it's put in words.
 
 **The book**
-- It has all of its history's notes and stains, and no others. Nobody writes or spills beyond the
-  page where they gave up, and nobody finishes it.
+- It has all of the notes and stains in its hidden history, and no others. Nobody writes or spills
+  beyond the page where they gave up, and nobody finishes it.
 - Each borrower spills once, three of them coffee and three seawater. No two stains share a page.
 - No page contradicts the true answer. No note bends around a later one, a spill spoils exactly
   the ink that was there before it, and coffee stains exactly the bookmarks that were.
@@ -50,43 +52,44 @@ clues alone in src/deduction.stet.
 **The clues**
 - The page where a spill landed has its spiller's note, and no other. Following a stain the way that
   its clue points leads to that apology, and never to someone else's.
-- The clues alone fit the true answer, and no other order or stopping pages. This rests on the
-  first check below.
+- The clues alone fit the true answer, and no other order or stopping pages. A book with a second
+  answer is thrown away as it's made.
 
 **The card**
-- Everyone is on it once, and no two share a bookmark. A borrower or a bookmark goes on the pencil's
-  row, and the other borrowers keep their order. The answer that's handed in is what the rows say.
-- Of the keys that reach the game, Enter on a card with the true answer wins. No other key or card
-  does, and the ending can't be seen before that.
-- Any other full card opens the book at the first page that it can't explain. The rebuttal is made
-  from marks that are on that page, and that the card gets wrong.
+- Everyone is on it once, and no two share a bookmark. A borrower or a bookmark goes on the row that
+  she chose, and the other borrowers keep their order. What's handed in is what the rows say.
+- Enter on a card with the true answer solves the book, and no other key or card does. The ending is
+  shown only for a solved book. That a new book starts unsolved is only tested.
+- Handing in any other full card opens the book at the first page that contradicts it. The rebuttal
+  points to marks that are on that page, and that the card gets wrong.
 
 **The order alone**
-- Enter on a card that isn't full never solves the book, and changes neither the card nor the
-  worksheet. Like a full card, it counts as a try unless the book is solved.
-- The true order leaves her on the card, confirmed and with no rebuttal. No other order is ever
-  confirmed. Within a book, that lasts just until she changes the order or fills the card, and
-  only handing it in brings it back.
-- Any other order opens the book at the first page that no dealing of the bookmarks can explain. If
-  there's none, it's the first that the true dealing can't. The rebuttal is made from marks that are
-  on that page, and that the order gets wrong when everyone has their true bookmark.
+- Handing in the order alone never solves the book, and changes neither the card nor the worksheet.
+  Like a full card, it counts as a try unless the book is solved.
+- The true order leaves her on the card, confirmed as right and with no rebuttal. No other order is
+  ever confirmed. Within a book, the confirmation lasts just until she changes the order or fills
+  the card, and only handing it in again brings it back.
+- A wrong order opens the book at the first page that contradicts it by itself, whoever left the
+  bookmarks. If there's none, it opens at the first that contradicts it given who really left them.
+  She may need other pages to check that one.
+- The rebuttal points to marks that are on that page, and that the order gets wrong given who really
+  left the bookmarks.
 
 **The worksheet**
-- An order square's mirror always has the opposite mark, and the diagonal has none.
+- "Ada before Bram" and its mirror, "Bram before Ada", are both empty or have opposite marks, and so
+  for every pair. The diagonal has no marks.
 - No key on the worksheet changes the card, and no key in the book or on the card changes the
   worksheet.
-- Apart from `h`, a key there marks or erases just the cursor's square and its mirror, whatever the
-  answer is, and brings up no hint. A hint stays until the next one, a changed mark or a new book.
+- Apart from taking a hint, a key there marks or erases just the cursor's square and its mirror,
+  whatever the answer is. A hint stays until the next one, a changed mark or a new book.
 
 **The hints**
-- If any mark is untrue, a hint erases one such mark and its mirror, and changes nothing else. No
-  hint makes an untrue mark, or changes a true one.
-- A step rests on marks that the worksheet has, and on what's really on its clue's page. Any answer
-  that fits just those, given whose stain it is and where the bookmarks are, agrees with the squares
-  that it fills.
-- In every book, a true worksheet that isn't full gets a step that fills an empty square. So from
-  any worksheet, hints alone end with it full and true, and only then say to fill in the card.
-  src/trail.stet has the argument.
+- No hint makes an untrue mark, or changes a true one.
+- If any mark is untrue, a hint erases one such mark and its mirror, and changes nothing else.
+- Otherwise it fills at least one empty square, if there is one. What it fills follows from marks
+  that she already has and at most one page, given whose stain is on it and where the bookmarks are.
+- So in every book, from any worksheet, hints alone end with it full and true, and only then say to
+  fill in the card. src/trail.stet has the argument.
 - A hint is counted just when it changes a mark in an unsolved book.
 
 ## What's checked on every book
