@@ -34,3 +34,29 @@ The first two are as NOTES.md says, and belong with its open question.
 
 Without color, the blot where a spill landed is only a few dots (book 7, page 36), as README.md
 says. The caption names the spiller, and the owner has settled this one.
+
+## 2027-01-07, again, at 1e6951e
+I found no bug. I looked where the review above didn't, and its three questions still stand.
+
+### What I tried
+- 210 long games in the built program, in books numbered from 2,001 to near the largest. After each
+  of 315,000 keys, I compared the screen with a model of my own that knows a book only from its
+  captions. That took in 2,400 tries, 15,000 hints and corrections on worksheets that she had
+  marked herself, notebooks of several leaves, the ending's counts, and the next book.
+- All 99,999 books that come up at random. Each needs its bookmarks, for the order and for two
+  owners. None repeats a note or another book's puzzle, or has a blank page or a line that's too
+  long. What a bookmark is made of gives away neither its owner nor their turn.
+- Every size and place of blot. Each is biggest on the page where it landed, as the rules say.
+- The colors of every cell on every page of books 1 to 60, in 24-bit color and in 256. No letter is
+  the color of its paper. The faintest signature has a contrast of 2 to 1, and the caption names it.
+- Under tmux: Ctrl-Z, `bg` and `fg`, even with q's question up, a resize while it's stopped, and 200
+  screens compared with a full redraw.
+- Other terminals' codes for the arrows, Home, End and Enter, clicks, and an arrow key that arrives
+  in two parts. Pipes and redirection, and piping the program into itself, are refused with a
+  message. A key takes 16 ms in a window of 380 by 100.
+
+### For the owner to decide
+4. **Should the ending's replay wait in a window that's too small?** NOTES.md says that "the game
+   waits" there, and the replay does wait behind the rules. Solve book 7 (Space, Tab,
+   `edfabc463512`, Enter), shrink the window to 60 by 20, and restore it ten seconds later. All six
+   loans have played unseen. Nothing is lost, since handing in the card again plays them again.
