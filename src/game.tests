@@ -1,6 +1,6 @@
 // Hands in the order alone. Book 7's answer is Edie, Dev, Fitz, Ada, Bram and Cleo, with bookmarks
 // 4, 6, 3, 5, 1 and 2. Six initials or six bookmarks bring the pencil back to the row it was on.
-import ./player { Player, down, up }
+import ./player { Player, down, reason_on, up }
 
 const invitation = "Enter hands in the order alone."
 const confirmation = "That's the right order. Now give everyone a bookmark."
@@ -95,4 +95,52 @@ test "five true bookmarks don't solve the book, and the card and the worksheet s
   _ = she.press("\r")
   expect not she.state.is_solved and she.state.worksheet.has_marks()
   expect she.state.card == before.card and she.state.worksheet == before.worksheet
+}
+
+// Hands in an order from a fresh start, and returns the page that opens and its whole reason.
+fn reason_against(number: Int, initials: Str) -> (Int, Text) {
+  var she = Player.new(number)
+  shown = she.press("\t{initials}\rr")
+  (she.state.page_number(), reason_on(shown))
+}
+
+test "she's told whose the bookmark is and why, and reading that is neither a try nor a hint" {
+  var she = at_card()
+  _ = she.press("efdabc\r")
+  expect reason_on(she.press("r"))
+    == "The bookmark on page 114 is Fitz's, since Fitz wrote on page 107, and the three later bookmarks go to Edie, Ada and Dev, who wrote on pages 133, 166 and 200. You put Fitz before Dev, but it's clean, on top of the coffee that Dev spilled on page 117."
+  expect she.state.page_number() == 114
+  expect she.press("\tedfabc463512\r").contains("Solved in 2 tries.")
+}
+
+test "a bookmark that the notes are enough for goes ahead of one that needs a second" {
+  expect reason_against(81, "badefc")
+    == (
+      144,
+      "The bookmark on page 144 is Fitz's, since Fitz wrote on page 134, and the two later bookmarks go to Ada and Bram, who wrote on pages 166 and 210. You put Fitz after Ada, but it's stained by the coffee that Ada spilled on page 141.",
+    )
+}
+
+test "where the notes leave two people, she's told both, and not which" {
+  expect reason_against(2, "acbdef")
+    == (
+      146,
+      "The bookmark on page 146 is Cleo's or Edie's, since they wrote on pages 94 and 104, and the two later bookmarks go to Fitz and Dev, who wrote on pages 166 and 195. You put both Cleo and Edie before Fitz, but it's clean, on top of the coffee that Fitz spilled on page 144.",
+    )
+}
+
+test "where it takes a second bookmark, she's told of both" {
+  expect reason_against(24, "efbacd")
+    == (
+      144,
+      "The bookmarks on pages 114 and 144 are Cleo's and Edie's, one way round or the other, since they wrote on pages 105 and 112, and the two later bookmarks go to Ada and Bram, who wrote on pages 179 and 195. You put Edie before Ada and before Bram. But page 114's is clean, on top of the coffee that Ada spilled on page 116, and page 144's is clean, on top of the coffee that Bram spilled on page 140. So Edie can have left neither.",
+    )
+}
+
+test "a page that's enough by itself goes ahead of a bookmark whose owner the notes settle" {
+  var she = at_card()
+  shown = she.press("efadbc\r")
+  expect banner_on(shown)
+    == "165: You put Dev after Ada, but Dev's note is blurred by the seawater that Ada spilled on page 166."
+  expect she.press("r") == shown
 }

@@ -53,6 +53,19 @@ pub fn beside_page(line: Str) -> Text {
   text.trim()
 }
 
+pub fn left_part(line: Str, width: Int) -> Text {
+  var text = ""
+  for char in line.char_list().first_items(width) { text.push_char(char) }
+  text
+}
+
+// The words on the slip that lies over the story, at 80 by 24. It's empty if there's no slip.
+pub fn reason_on(shown: Str) -> Text {
+  rows = shown.lines()[2..].map(line => left_part(line, 34))
+  foot = rows.find_where(row => row.contains("r puts this away")) else return ""
+  rows[..foot].join(" ").words().list().join(" ")
+}
+
 // The keys that fill in the card from its top row, and hand it in.
 pub fn keys_for(guess: Answer) -> Text {
   readers = List.filled_by(6, turn => guess.turns.reader_at(turn))

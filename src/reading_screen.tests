@@ -4,7 +4,7 @@ import ./invent { BookNumber }
 import ./keepsake { Keepsake }
 import ./legibility { check_marks, clear_rows }
 import ./objection { Objection }
-import ./player { Player, beside_page, down, keys_for, up }
+import ./player { Player, beside_page, down, keys_for, left_part, up }
 import ./rebuttal
 import ./samples { all_clues, answer_of }
 
@@ -25,12 +25,6 @@ fn near_misses(truth: Answer) -> List<Answer> {
   }
 
   found
-}
-
-fn left_part(line: Str, width: Int) -> Text {
-  var text = ""
-  for char in line.char_list().first_items(width) { text.push_char(char) }
-  text
 }
 
 // Hands in a wrong answer, looks at the screen that meets it, and returns the page that's open.
