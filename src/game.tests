@@ -1,6 +1,6 @@
 // Hands in the order alone. Book 7's answer is Edie, Dev, Fitz, Ada, Bram and Cleo, with bookmarks
 // 4, 6, 3, 5, 1 and 2. Six initials or six bookmarks bring the pencil back to the row it was on.
-import ./player { Player, down, reason_on, up }
+import ./player { Player, banner_on, down, reason_on, up }
 
 const invitation = "Enter hands in the order alone."
 const confirmation = "That's the right order. Now give everyone a bookmark."
@@ -13,14 +13,6 @@ fn at_card() -> Player {
 
 // The line at the foot of the card.
 fn prompt_on(shown: Str) -> Text { shown.lines()[8].trim() }
-
-// The open page's number and its banner, as the screen shows them.
-fn banner_on(shown: Str) -> Text {
-  page = shown.cut_text("PAGE ").1 else panic("the book is open")
-  banner = shown.cut_text("NOT SO.").1 else ""
-  words = banner.cut_text("←→ turn").0.words().list()
-  "{page.cut(' ').0}: {words.join(" ")}"
-}
 
 test "the untouched card hands in its order" {
   var she = at_card()

@@ -59,6 +59,14 @@ pub fn left_part(line: Str, width: Int) -> Text {
   text
 }
 
+// The open page's number and its banner, as the screen shows them.
+pub fn banner_on(shown: Str) -> Text {
+  page = shown.cut_text("PAGE ").1 else panic("the book is open")
+  banner = shown.cut_text("NOT SO.").1 else ""
+  words = banner.cut_text("←→ turn").0.words().list()
+  "{page.cut(' ').0}: {words.join(" ")}"
+}
+
 // The words on the slip that lies over the story, at 80 by 24. It's empty if there's no slip.
 pub fn reason_on(shown: Str) -> Text {
   rows = shown.lines()[2..].map(line => left_part(line, 34))

@@ -1,6 +1,7 @@
 import ./book { Book, Page }
 import ./invent { BookNumber }
 import ./objection
+import ./player { Player, banner_on, reason_on }
 import ./puzzle { Puzzle }
 import ./samples { answer_of, ranking, sample_puzzle, true_stops, true_turns }
 
@@ -215,9 +216,46 @@ test "in any book, so does any order, and each that fits the notes" (
 ) {
   made = invent.new_puzzle(number)
   check_order(made, turns)
-  for other in answer.all_rankings() {
-    if made.book.pages.all(page => objection.to_turns(page, other) is none) {
-      check_order(made, other)
-    }
+  for other in orders_that_fit_the_notes(made.book) { check_order(made, other) }
+}
+
+fn orders_that_fit_the_notes(returned: Book) -> List<Ranking> {
+  answer.all_rankings()
+    .filter(turns => returned.pages.all(page => objection.to_turns(page, turns) is none))
+}
+
+// She looks at just the pages that the words name, and knows whose stain is on one only if they
+// name its apology's too. No dealing of the bookmarks may let her order explain them all.
+fn can_be_checked(words: Str, returned: Book, turns: Ranking) -> Bool {
+  numbers = words.split_in(ascii_set(" ,.:'")).filter_map(word => word.to_int())
+  seen = numbers.map(number => {
+    page = returned.page(number)
+    knows_spiller = page.stain is some(stain) and numbers.has(stain.source)
+    Page { ..page, stain: if knows_spiller { page.stain } else { none } }
+  })
+
+  answer.all_rankings().all(stops => {
+    seen.any(page => not truthful_rebuttals(returned, page, Answer { turns, stops }).is_empty())
+  })
+}
+
+fn check_what_she_reads(edit she: Player, turns: Ranking) {
+  made = copy she.state.volume.puzzle
+  if turns == made.truth.turns { return }
+  initials = answer.all_places.map(turn => turns.reader_at(turn).name[..1]).join("")
+  shown = she.press("\t{initials}\rr")
+  words = "{banner_on(shown)} {reason_on(shown)}"
+  expect can_be_checked(words, made.book, turns)
+}
+
+test "she can check any order's rebuttal from just the pages that it names" (
+  number: BookNumber,
+  turns: Ranking,
+) {
+  set_time_limit(120s)
+  var she = Player.new(number)
+  check_what_she_reads(edit she, turns)
+  for other in orders_that_fit_the_notes(she.state.volume.puzzle.book) {
+    check_what_she_reads(edit she, other)
   }
 }
