@@ -1,11 +1,10 @@
 # Notes
 
 ## Open questions about the spec
-- Which page "contradicts" an order that's handed in alone? In every book, some wrong orders fit all
-  of the notes, and fail only on a bookmark in coffee whose owner has to be worked out from other
-  pages. In book 7, Edie, Fitz, Dev, Ada, Bram, Cleo is one. Rule 5 needs a page for those too, so
-  they get that bookmark's. Should such a page also go ahead of a later one that contradicts the
-  order by itself? For now it doesn't, since she may not have started on the bookmarks.
+- Should a rebuttal that takes two bookmarks open at the earlier of them? The ticket has it open
+  where it did before, and so it does. But that's the one which the person it names really left, as
+  page 144 is Edie's in book 24. The words don't say so, and only a player who knows how the page is
+  chosen could tell.
 
 ## Rules that must always hold
 1. Every mark follows from one hidden history, so no page ever contradicts the true answer.
@@ -22,6 +21,8 @@
 10. Handing in the order alone never solves the book, and never changes an entry on the card or a
     mark on the worksheet.
 11. A full card is judged as a whole, whatever she has handed in before.
+12. Anyone can check a rebuttal of an order from just the pages that it names, and where the
+    bookmarks are. It tells no more about who left a bookmark than the furthest notes do.
 
 ## Other rules
 - A book has 240 pages, and nobody finishes it. The same six people borrow every book.
@@ -55,11 +56,16 @@
 ### The order alone
 - Enter on a card where anyone lacks a bookmark hands in the order alone. The bookmarks that she has
   dealt aren't judged.
-- A wrong order gets the first page that contradicts it by itself, whoever left the bookmarks. That's
-  a page with a note, or a bookmark that's stained by the coffee of the borrower she put first.
-- If there's no such page, it gets the first bookmark in coffee whose real owner she put on the wrong
-  side of the spiller.
-- A rebuttal of an order never names a bookmark's owner. It says "whoever left this bookmark".
+- A wrong order gets the first of these that it can:
+  1. The first page that contradicts it by itself, whoever left the bookmarks. That's a page with a
+     note, or a bookmark that's stained by the coffee of the borrower she put first. The rebuttal
+     names no owner, and says "whoever left this bookmark".
+  2. The first bookmark in coffee that contradicts it in every dealing that the furthest notes allow.
+  3. The first bookmark in coffee whose real owner she put on the wrong side of the spiller. The
+     reason also names the second bookmark that it needs, and gives the two in the book's order.
+- For the last two, the whole reason says whose the bookmark must be, the pages of the furthest notes
+  that show it, and whom she put on the wrong side of whose spill, with the apology's page. Where the
+  notes leave two people, it names both and doesn't say which, even if one of them is the spiller.
 - The right order leaves her on the card, which says so, and takes away any banner. The message stays
   until she changes the order or fills the card, and undoing that doesn't bring it back. A key that
   leaves the order as it was doesn't dismiss it.

@@ -64,6 +64,23 @@ pub spec fn allows_order(turns: Ranking, page: Page, bookmarks: BookmarkPages) -
   any stops: Ranking { explains(Answer { turns, stops }, page, bookmarks) }
 }
 
+// Nobody's furthest note is beyond the bookmark that they're dealt.
+pub spec fn notes_allow(stops: Ranking, returned: Book) -> Bool {
+  every number: PageNumber {
+    every note in returned.page(number).notes {
+      number <= returned.bookmarks[stops.place_of(note.writer)]
+    }
+  }
+}
+
+// Could this page follow from the order, with some dealing that the book's notes allow?
+pub spec fn allows_order_and_notes(turns: Ranking, returned: Book, number: PageNumber) -> Bool {
+  any stops: Ranking {
+    notes_allow(stops, returned)
+      and explains(Answer { turns, stops }, returned.page(number), returned.bookmarks)
+  }
+}
+
 pub spec fn nobody_writes_beyond_their_stop(
   answer: Answer,
   page: Page,

@@ -99,7 +99,7 @@ fn places_in(marks: [Mark]) -> List<Place> {
   marks.filter_map(mark => if mark.square is :bookmark(_, place) { place } else { none })
 }
 
-fn listed(items: [Text], conjunction: Str) -> Text {
+pub fn listed(items: [Text], conjunction: Str) -> Text {
   last = items.size - 1
   if last == 0 { items[0] } else { "{items[..last].join(", ")} {conjunction} {items[last]}" }
 }

@@ -8,6 +8,7 @@ import ./notebook { Notebook }
 import ./objection { Objection }
 import ./page_art
 import ./rebuttal
+import ./refutation { Refutation }
 import ./trail
 import ./volume { Volume }
 import ./worksheet { Cursor, Worksheet }
@@ -17,7 +18,7 @@ const max_scroll = (page_count - 1) * page_art.height
 pub type Screen = rules | reading | edge | card | worksheet | ending
 
 // Why her last answer was wrong. It's shown whenever its page is.
-pub data Rebuttal { page: PageNumber, text: Text }
+pub data Rebuttal { page: PageNumber, text: Text, whole_reason: Text? = none }
 
 pub type Game {
   pub readonly volume: Frozen<Volume>,
@@ -155,7 +156,7 @@ pub fn Game.hand_in(edit self) {
     == (not @card.is_full() and @card.says_order(@volume.puzzle.truth.turns))
   claim if @is_order_confirmed { @screen is :card and @rebuttal is none }
 
-  // A wrong one opens the book at its page, with a fair objection. None of her bookmarks come into
+  // A wrong one opens the book at its page, with a fair reason. None of her bookmarks come into
   // it.
   claim every turns: Ranking {
     made = @volume.puzzle
@@ -164,15 +165,11 @@ pub fn Game.hand_in(edit self) {
         and made.refutes_order_at(turns, @page_number())
         and @rebuttal is some(shown)
         and shown.page == @page_number()
-        and any reason: Objection {
-          reason is not :wrote_beyond(_)
-            and objection.is_fair(
-              reason,
-              made.book.page(shown.page),
-              Answer { ..made.truth, turns },
-              made.book.bookmarks,
-            )
-            and shown.text == rebuttal.explain_order(reason, turns)
+        and any found: Refutation {
+          found.page == shown.page
+            and made.is_fair_to_order(turns, found)
+            and shown.text == rebuttal.summarize(found.reason, turns)
+            and shown.whole_reason == rebuttal.whole_reason(found.reason, turns)
         }
     }
   }
@@ -208,7 +205,8 @@ pub fn Game.hand_in(edit self) {
     return
   }
 
-  @rebut(found.page, rebuttal.explain(found.reason, guess, @volume.puzzle.book.bookmarks))
+  text = rebuttal.explain(found.reason, guess, @volume.puzzle.book.bookmarks)
+  @rebut(Rebuttal { page: found.page, text })
 }
 
 fn Game.hand_in_order(edit self) {
@@ -221,12 +219,16 @@ fn Game.hand_in_order(edit self) {
     return
   }
 
-  @rebut(found.page, rebuttal.explain_order(found.reason, turns))
+  @rebut(Rebuttal {
+    page: found.page,
+    text: rebuttal.summarize(found.reason, turns),
+    whole_reason: rebuttal.whole_reason(found.reason, turns),
+  })
 }
 
-fn Game.rebut(edit self, page: PageNumber, take text: Text) {
-  @rebuttal = Rebuttal { page, text }
-  @open_at(page)
+fn Game.rebut(edit self, take shown: Rebuttal) {
+  @open_at(shown.page)
+  @rebuttal = shown
   @screen = :reading
 }
 

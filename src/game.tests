@@ -76,7 +76,7 @@ test "once the book is solved, an order isn't a try, and doesn't bring back the 
 test "an order that only the coffee contradicts is refused, whatever bookmarks she has dealt" {
   var she = at_card()
   expect banner_on(she.press(each("efdabc", "fedabc") + each("", "3", "46351") + "\r"))
-    == "114: You put Dev after whoever left this bookmark, but it's clean, on top of the coffee that Dev spilled on page 117."
+    == "114: The notes make this bookmark Fitz's, but in your order Fitz can't have left it."
   expect prompt_on(she.press("\t")) == invitation
 }
 

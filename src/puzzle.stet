@@ -1,9 +1,12 @@
 // A book that has exactly one answer, and the verdict on a guess.
 import ./answer { Answer, Ranking, all_rankings, swapped }
-import ./book { Book, Page, PageNumber, Stain, allows_order, explains, explains_book }
+import ./book {
+  Book, Page, PageNumber, Stain, allows_order, allows_order_and_notes, explains, explains_book,
+}
 import ./history { History }
 import ./layout
 import ./objection { Objection }
+import ./refutation { Refutation }
 
 pub type Puzzle { pub readonly book: Book, pub readonly truth: Answer }
   // The book allows the true answer, and no other.
@@ -107,33 +110,30 @@ pub fn Puzzle.contradict(self, guess: Answer) -> Contradiction? {
   first_contradiction(@book, guess)
 }
 
-// It's the first page that rules out the order by itself. If none does, it's the first that the
-// order can't explain when everyone is given their true bookmark.
+// It's the first page that rules out the order by itself. If none does, it's the first that rules
+// it out in every dealing that the notes allow. Failing that, it's the first that does in the true
+// one.
 pub spec fn Puzzle.refutes_order_at(self, turns: Ranking, number: PageNumber) -> Bool {
-  if every other: PageNumber { allows_order(turns, @book.page(other), @book.bookmarks) } {
+  if any other: PageNumber { not allows_order(turns, @book.page(other), @book.bookmarks) } {
     every other in 1..=number {
-      explains(Answer { ..@truth, turns }, @book.page(other), @book.bookmarks) == (other < number)
+      allows_order(turns, @book.page(other), @book.bookmarks) == (other < number)
+    }
+  } else if any other: PageNumber { not allows_order_and_notes(turns, @book, other) } {
+    every other in 1..=number {
+      allows_order_and_notes(turns, @book, other) == (other < number)
     }
   } else {
     every other in 1..=number {
-      allows_order(turns, @book.page(other), @book.bookmarks) == (other < number)
+      explains(Answer { ..@truth, turns }, @book.page(other), @book.bookmarks) == (other < number)
     }
   }
 }
 
-// Returns none for the right order. She can check a page that rules out her order by itself without
-// knowing whose bookmark is whose, so one of those goes first.
-pub fn Puzzle.contradict_order(self, turns: Ranking) -> Contradiction? {
+// Returns none for the right order. The reasons that are easier to check go first.
+pub fn Puzzle.contradict_order(self, turns: Ranking) -> Refutation? {
   claim (result is none) == (turns == @truth.turns)
   claim if result is some(found) {
-    @refutes_order_at(turns, found.page)
-      and found.reason is not :wrote_beyond(_)
-      and objection.is_fair(
-        found.reason,
-        @book.page(found.page),
-        Answer { ..@truth, turns },
-        @book.bookmarks,
-      )
+    @refutes_order_at(turns, found.page) and @is_fair_to_order(turns, found)
   }
 
   guess = Answer { ..@truth, turns }
@@ -145,12 +145,37 @@ pub fn Puzzle.contradict_order(self, turns: Ranking) -> Contradiction? {
     proof ruling_out_is_exact(self, turns, index + 1)
     if objection.rules_out_order(page, turns)
         and objection.to_answer(page, guess, @book.bookmarks) is some(reason) {
-      return Contradiction { page: index + 1, reason }
+      return Refutation { page: index + 1, reason: :by_itself(reason) }
     }
   }
 
-  // The notes never settle the order, so it can still be wrong about a bookmark's real owner.
-  @contradict(guess)
+  // The notes never settle the order, so it can still be wrong about a bookmark in coffee.
+  for page in @book.bookmarks {
+    if refutation.from_one_bookmark(@book, turns, page) is some(reason) {
+      return Refutation { page, reason }
+    }
+  }
+
+  found = try @contradict(guess)
+  reason = refutation.from_two_bookmarks(@book, turns, found.page)
+    else panic("an invented book's notes leave just two bookmarks open")
+  Refutation { page: found.page, reason }
+}
+
+// The page has marks that the order gets wrong, and the reason points to them.
+pub spec fn Puzzle.is_fair_to_order(self, turns: Ranking, found: Refutation) -> Bool {
+  (page, guess) = (@book.page(found.page), Answer { ..@truth, turns })
+  match found.reason {
+    :by_itself(reason) => {
+      reason is not :wrote_beyond(_) and objection.is_fair(reason, page, guess, @book.bookmarks)
+    }
+    :one_bookmark(_, here) => here.page == found.page and here.is_shown_by(@book)
+    :two_bookmarks(_, _, first, last) => {
+      (first.page == found.page or last.page == found.page)
+        and first.is_shown_by(@book)
+        and last.is_shown_by(@book)
+    }
+  }
 }
 
 proof fn ruling_out_is_exact(made: Puzzle, turns: Ranking, number: PageNumber) {

@@ -110,7 +110,7 @@ test "no rebuttal's banner reaches the rows that hold the marks" {
       var art = Sheet.new(page_art.width, page_art.height)
       add_banner(edit art, rebuttal.explain(reason, guess, [234, 235, 236, 237, 238, 239]))
       if reason is :bookmark(_, _, _) {
-        add_banner(edit art, rebuttal.explain_order(reason, guess.turns))
+        add_banner(edit art, rebuttal.summarize(:by_itself(reason), guess.turns))
       }
 
       expect legibility.plain_rows(art).first_items(clear_rows).all(row => row.is_blank())

@@ -2,7 +2,13 @@
 import ./answer { Answer, Ranking, Reader }
 import ./book { BookmarkPages, Stain }
 import ./captions { condition_of, condition_of_bookmark }
+import ./explanation { listed }
 import ./objection { Objection }
+import ./refutation { Reason }
+import ./shortlist { FurthestNote, Shortlist }
+import ./step { InCoffee }
+
+const number_words = ["two", "three", "four", "five"]
 
 pub fn explain(reason: Objection, guess: Answer, bookmarks: BookmarkPages) -> Text {
   match reason {
@@ -23,9 +29,99 @@ pub fn explain(reason: Objection, guess: Answer, bookmarks: BookmarkPages) -> Te
   }
 }
 
-// For an order that's handed in alone. It doesn't name a bookmark's owner, which is hers to work
-// out.
-pub fn explain_order(reason: Objection, turns: Ranking) -> Text {
+// The banner for an order that's handed in alone.
+pub fn summarize(reason: Reason, turns: Ranking) -> Text {
+  proved require reason is not :by_itself(:wrote_beyond(_))
+
+  match reason {
+    :by_itself(objected) => explain_order(objected, turns)
+    :one_bookmark(owners, _) => {
+      upshot = if owners.readers[..] is [owner] { "{owner.title} can't" } else { "neither can" }
+      "The notes make this bookmark {whose(owners, "or")}, but in your order {upshot} have left it."
+    }
+    :two_bookmarks(_, reader, first, last) => {
+      gift = "The notes give {reader.title} the bookmark on page {first.page} or {last.page}"
+      "{gift}, but in your order {reader.title} can have left neither."
+    }
+  }
+}
+
+// Returns none if the banner says it all.
+pub fn whole_reason(reason: Reason, turns: Ranking) -> Text? {
+  match reason {
+    :by_itself(_) => none
+    :one_bookmark(owners, found) => {
+      owning = "The bookmark on page {found.page} is {whose(owners, "or")}"
+      "{owning}, since {evidence(owners)}. {against_everyone(owners.readers, found, turns)}"
+    }
+    :two_bookmarks(owners, reader, first, last) => {
+      owning = "The bookmarks on pages {first.page} and {last.page} are {whose(owners, "and")}"
+      placing = against_both(reader, [first, last], turns)
+      "{owning}, one way round or the other, since {evidence(owners)}. {placing}"
+    }
+  }
+}
+
+fn whose(owners: Shortlist, conjunction: Str) -> Text {
+  listed(owners.readers.map(reader => "{reader.title}'s"), conjunction)
+}
+
+fn evidence(owners: Shortlist) -> Text {
+  own = owners.notes.filter(note => owners.readers.has(note.writer))
+  later = owners.notes.filter(note => not own.has(note)).sorted_by(note => note.page)
+  var clauses = List<Text>()
+  if not own.is_empty() {
+    clauses.push("{if own[..] is [note] { note.writer.title } else { "they" }} {wrote_on(own)}")
+  }
+
+  if not later.is_empty() {
+    bookmarks = if later.size == 1 {
+      "the last bookmark goes"
+    } else {
+      "the {number_words[later.size - 2]} later bookmarks go"
+    }
+
+    writers = listed(later.map(note => copy note.writer.title), "and")
+    clauses.push("{bookmarks} to {writers}, who {wrote_on(later)}")
+  }
+
+  clauses.join(", and ")
+}
+
+// Two people's furthest notes can share a page.
+fn wrote_on(notes: [FurthestNote]) -> Text {
+  var pages = notes.map(note => "{note.page}")
+  pages.dedup()
+  "wrote on {if pages.size == 1 { "page" } else { "pages" }} {listed(pages, "and")}"
+}
+
+fn against_everyone(readers: [Reader], found: InCoffee, turns: Ranking) -> Text {
+  others = readers.filter(reader => reader != found.stain.spiller)
+  names = listed(others.map(reader => copy reader.title), "and")
+  placing = "{names} {relative_to(turns, others[0], found.stain.spiller)}"
+  if others.size < readers.size {
+    // The spiller is on the shortlist. This doesn't strike them off it, which is hers to work out.
+    upshot = "so in your order it would be clean whichever of them left it"
+    "You put {placing}, and a bookmark goes in last, {upshot}. But it's {look_of(found)}."
+  } else {
+    "You put {if others.size > 1 { "both " } else { "" }}{placing}, but it's {look_of(found)}."
+  }
+}
+
+fn against_both(reader: Reader, both: [InCoffee], turns: Ranking) -> Text {
+  others = both.map(found => found.stain.spiller).filter(spiller => spiller != reader)
+  placing = listed(others.map(spiller => relative_to(turns, reader, spiller)), "and")
+  rule = if others.size < both.size { ", and a bookmark goes in last" } else { "" }
+  facts = both.map(found => "page {found.page}'s is {look_of(found)}").join(", and ")
+  "You put {reader.title} {placing}{rule}. But {facts}. So {reader.title} can have left neither."
+}
+
+fn look_of(found: InCoffee) -> Text {
+  "{condition_of_bookmark(found.bookmark)} {spill(found.stain)}"
+}
+
+// The page is enough by itself, so this doesn't name a bookmark's owner.
+fn explain_order(reason: Objection, turns: Ranking) -> Text {
   proved require reason is not :wrote_beyond(_)
 
   match reason {

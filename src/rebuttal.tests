@@ -33,19 +33,21 @@ test "a bookmark's rebuttal names the owner that she gave it" {
 
 fn rebuttal_of_order(made: Puzzle, initials: Str) -> (Int, Text) {
   found = made.contradict_order(ranking(initials)) else panic("the order is wrong")
-  (found.page, explain_order(found.reason, ranking(initials)))
+  (found.page, summarize(found.reason, ranking(initials)))
 }
 
-test "an order's rebuttal doesn't name a bookmark's owner" {
+test "an order's rebuttal names a bookmark's owner as far as the notes settle it" {
   expect rebuttal_of_order(sample_puzzle(), "cafebd")
+    == (30, "The notes make this bookmark Bram's, but in your order Bram can't have left it.")
+  expect rebuttal_of_order(invent.new_puzzle(2), "acbdef")
     == (
-      30,
-      "You put Edie before whoever left this bookmark, but it's stained by the coffee that Edie spilled on page 33.",
+      146,
+      "The notes make this bookmark Cleo's or Edie's, but in your order neither can have left it.",
     )
-  expect rebuttal_of_order(invent.new_puzzle(7), "efdabc")
+  expect rebuttal_of_order(invent.new_puzzle(24), "efbacd")
     == (
-      114,
-      "You put Dev after whoever left this bookmark, but it's clean, on top of the coffee that Dev spilled on page 117.",
+      144,
+      "The notes give Edie the bookmark on page 114 or 144, but in your order Edie can have left neither.",
     )
 }
 
@@ -160,54 +162,129 @@ test "every form of rebuttal comes up, and is true" {
   expect texts.any(text => text.contains("and put") and text.contains("stained"))
 }
 
-// The first page that no dealing of the bookmarks can explain, or else the first that the true one
-// can't. Just one bookmark matters on a page, so six dealings that pass each one round will do.
-fn page_against_order(made: Puzzle, turns: Ranking) -> read Page? {
-  returned = made.book
-  guesses = List.filled_by(6, shift => {
-    var places = made.truth.stops.places
-    for edit place in places { place = (place + shift) % 6 }
-    Answer { turns, stops: Ranking { places } }
-  })
-
-  returned.pages.first_where(page => {
-    guesses.all(guess => not truthful_rebuttals(returned, page, guess).is_empty())
-  })
-    else returned.pages.first_where(
-      page => not truthful_rebuttals(returned, page, guesses[0]).is_empty()
-    )
+fn dealings_that_fit_the_notes(returned: Book) -> List<Ranking> {
+  written = returned.pages.filter(page => not page.notes.is_empty()).reversed()
+  answer.all_rankings().filter(stops => written.all(page => {
+    page.notes.all(note => page.number <= returned.bookmarks[stops.place_of(note.writer)])
+  }))
 }
 
-fn check_order(made: Puzzle, turns: Ranking) {
+fn first_page_against(returned: Book, turns: Ranking, dealings: [Ranking]) -> read Page? {
+  returned.pages.first_where(page => dealings.all(stops => {
+    not truthful_rebuttals(returned, page, Answer { turns, stops }).is_empty()
+  }))
+}
+
+// `allowed` are the dealings that fit the notes.
+fn check_order(made: Puzzle, allowed: [Ranking], turns: Ranking) {
+  // Just one bookmark matters on a page, so six dealings that pass each one round stand for all.
+  all_round = List.filled_by(6, shift => {
+    var places = made.truth.stops.places
+    for edit place in places { place = (place + shift) % 6 }
+    Ranking { places }
+  })
+
+  alone = first_page_against(made.book, turns, all_round)
+  with_notes = alone else first_page_against(made.book, turns, allowed)
+  due = with_notes else first_page_against(made.book, turns, [made.truth.stops])
   found = made.contradict_order(turns)
   expect (found is none) == (turns == made.truth.turns)
-  expect found?.page == page_against_order(made, turns)?.number
+  expect found?.page == due?.number
   some(wrong) = found else return
 
   page = made.book.page(wrong.page)
-  guess = Answer { ..made.truth, turns }
-  text = explain_order(wrong.reason, turns)
+  whole = whole_reason(wrong.reason, turns)
+  expect (whole is none) == (alone is not none)
+  some(words) =
+    whole else return check_page_alone(made, turns, page, summarize(wrong.reason, turns))
+
+  // If no one bookmark will do, each dealing fails on its own.
+  needed = if with_notes is not none {
+    [copy page]
+  } else {
+    allowed.filter_map(
+      stops => first_page_against(made.book, turns, [stops]).map(other => copy other)
+    )
+  }
+
+  check_whole_reason(made.book, allowed, turns, needed, words)
+}
+
+fn check_page_alone(made: Puzzle, turns: Ranking, page: Page, text: Str) {
   if page.bookmark is some(bookmark) and page.stain is some(stain) {
     spiller = made.book.page(stain.source).notes[0].writer
-    lead = turn_of(guess, spiller) - turn_of(guess, guess.stops.reader_at(bookmark.place))
-    expect if bookmark.is_stained { lead < 0 } else { lead > 0 }
-    (side, look) = if bookmark.is_stained {
-      ("before", "stained by")
-    } else {
-      ("after", "clean, on top of")
-    }
-
-    fact = "it's {look} the coffee that {spiller.title} spilled on page {stain.source}"
-    expect text == "You put {spiller.title} {side} whoever left this bookmark, but {fact}."
+    expect bookmark.is_stained and turns.place_of(spiller) == 0
+    fact = "it's stained by the coffee that {spiller.title} spilled on page {stain.source}"
+    expect text == "You put {spiller.title} before whoever left this bookmark, but {fact}."
   } else {
-    expect truthful_rebuttals(made.book, page, guess).has(text) and text.starts_with("You put")
+    truthful = truthful_rebuttals(made.book, page, Answer { ..made.truth, turns })
+    expect truthful.has(text) and text.starts_with("You put")
   }
 }
 
-// In books 24 and 81, it takes a second bookmark in coffee to tell who can have left the first.
+fn readers_in(words: Str) -> List<Reader> {
+  words.split_in(ascii_set(" ,.'")).filter_map(word => Reader.from_name(word.lower_ascii()))
+}
+
+fn numbers_in(words: Str) -> List<Int> {
+  words.split_in(ascii_set(" ,.:'")).filter_map(word => word.to_int())
+}
+
+// Reads each part of a reason back. `needed` are the pages of the bookmarks that it has to speak
+// of.
+fn check_whole_reason(
+  returned: Book,
+  allowed: [Ranking],
+  turns: Ranking,
+  needed: [Page],
+  words: Str,
+) {
+  (owning, some(rest)) = words.cut_text(", since ") else panic("it says why")
+  (notes, some(placing)) = rest.cut_text(". You put ") else panic("it says what she put")
+  place = needed[0].bookmark?.place
+  owners = Reader.all.filter(reader => allowed.any(stops => stops.place_of(reader) == place))
+  expect readers_in(owning) == owners
+  expect numbers_in(owning) == needed.map(page => page.number).sorted()
+
+  // Each person that it cites is matched, in order, with the page of their furthest note.
+  for clause in notes.split_text(", and ") {
+    writers = if clause.starts_with("they") { copy owners } else { readers_in(clause) }
+    var furthest = writers.filter_map(
+      writer => returned.pages.last_where(page => page.has_note_by(writer))?.number
+    )
+    furthest.dedup()
+    expect numbers_in(clause) == furthest
+  }
+
+  placed = placing.split_in(ascii_set(",.")).list()[0]
+  for page in needed {
+    (some(bookmark), some(stain)) = (page.bookmark, page.stain) else panic("it's in coffee")
+    spiller = returned.page(stain.source).notes[0].writer
+    (side, look) = if bookmark.is_stained {
+      ("after", "stained by")
+    } else {
+      ("before", "clean, on top of")
+    }
+
+    subject = if needed.size == 1 { "it's" } else { "page {page.number}'s is" }
+    expect placing.contains(
+      "{subject} {look} the coffee that {spiller.title} spilled on page {stain.source}"
+    )
+
+    misplaced = if needed.size == 1 { copy owners } else { [readers_in(placed)[0]] }
+    expect placing.contains("a bookmark goes in last") or not misplaced.has(spiller)
+    for reader in misplaced.filter(other => other != spiller) {
+      expect readers_in(placed).has(reader) and placed.contains("{side} {spiller.title}")
+      expect (turns.place_of(reader) > turns.place_of(spiller)) == bookmark.is_stained
+    }
+  }
+}
+
+// Some of book 24's orders take two bookmarks, and some of book 81's can do with a later one.
 test "every wrong order of a book gets the page that's due, and a true rebuttal" {
   made = invent.new_puzzle(each(3, 7, 24, 81))
-  for turns in answer.all_rankings() { check_order(made, turns) }
+  allowed = dealings_that_fit_the_notes(made.book)
+  for turns in answer.all_rankings() { check_order(made, allowed, turns) }
 }
 
 test "in any book, so does any order, and each that fits the notes" (
@@ -215,8 +292,9 @@ test "in any book, so does any order, and each that fits the notes" (
   turns: Ranking,
 ) {
   made = invent.new_puzzle(number)
-  check_order(made, turns)
-  for other in orders_that_fit_the_notes(made.book) { check_order(made, other) }
+  allowed = dealings_that_fit_the_notes(made.book)
+  check_order(made, allowed, turns)
+  for other in orders_that_fit_the_notes(made.book) { check_order(made, allowed, other) }
 }
 
 fn orders_that_fit_the_notes(returned: Book) -> List<Ranking> {
@@ -227,7 +305,7 @@ fn orders_that_fit_the_notes(returned: Book) -> List<Ranking> {
 // She looks at just the pages that the words name, and knows whose stain is on one only if they
 // name its apology's too. No dealing of the bookmarks may let her order explain them all.
 fn can_be_checked(words: Str, returned: Book, turns: Ranking) -> Bool {
-  numbers = words.split_in(ascii_set(" ,.:'")).filter_map(word => word.to_int())
+  numbers = numbers_in(words)
   seen = numbers.map(number => {
     page = returned.page(number)
     knows_spiller = page.stain is some(stain) and numbers.has(stain.source)

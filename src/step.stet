@@ -7,6 +7,12 @@ import ./worksheet { Mark, Worksheet }
 // A bookmark that's in coffee, whether it's stained or clean.
 pub data InCoffee { page: PageNumber, bookmark: Bookmark, stain: Stain }
 
+pub fn InCoffee.on(page: Page) -> InCoffee? {
+  (some(bookmark), some(stain)) = (page.bookmark, page.stain) else return none
+  if stain.liquid is :seawater { return none }
+  InCoffee { page: page.number, bookmark, stain }
+}
+
 pub type Step =
   | bend(page: PageNumber, later: Reader, earlier: Reader)
   | ink(page: PageNumber, Note, Stain)
@@ -121,7 +127,7 @@ pub spec fn Step.is_shown_by(self, returned: Book) -> Bool {
   }
 }
 
-spec fn InCoffee.is_shown_by(self, returned: Book) -> Bool {
+pub spec fn InCoffee.is_shown_by(self, returned: Book) -> Bool {
   page = returned.page(@page)
   page.bookmark == @bookmark and page.stain == @stain and @stain.liquid is :coffee
 }
@@ -305,10 +311,8 @@ fn from_coffee(returned: Book) -> List<Step> {
 }
 
 fn coffee_on(page: Page) -> List<Step> {
-  (some(bookmark), some(stain)) = (page.bookmark, page.stain) else return []
-  if stain.liquid is :seawater { return [] }
-  found = InCoffee { page: page.number, bookmark, stain }
-  own: List<Step> = if bookmark.is_stained { [:own_coffee(found)] } else { [] }
+  found = InCoffee.on(page) else return []
+  own: List<Step> = if found.bookmark.is_stained { [:own_coffee(found)] } else { [] }
   own
     + Reader.all.map(reader => Step.rules_out(reader, found))
     + Reader.all.map(owner => Step.places_owner(owner, found))

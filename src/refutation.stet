@@ -1,0 +1,40 @@
+// Why an order is wrong, in terms that she can check. This module sees the book, and never its
+// answer.
+import ./answer { Ranking, Reader }
+import ./book { Book, PageNumber }
+import ./objection { Objection }
+import ./shortlist { Shortlist }
+import ./step { InCoffee }
+
+pub type Reason =
+  | by_itself(Objection)  // The page is enough, whoever left the bookmarks.
+  | one_bookmark(Shortlist, InCoffee)  // Nobody on the shortlist can have left it.
+  | two_bookmarks(Shortlist, Reader, InCoffee, InCoffee)  // This reader can have left neither.
+
+pub data Refutation { page: PageNumber, reason: Reason }
+
+// Returns none unless the page has a bookmark that nobody on its shortlist can have left.
+pub fn from_one_bookmark(returned: Book, turns: Ranking, number: PageNumber) -> Reason? {
+  found = try InCoffee.on(returned.page(number))
+  listed = shortlist.of(returned, found.bookmark.place)
+  if not listed.readers.all(reader => rules_out(found, reader, turns)) { return none }
+  :one_bookmark(listed, found)
+}
+
+// Returns none unless someone on the shortlist of this page's bookmark can have left neither it nor
+// its neighbor. The two come in the book's order, so that nothing hints at whose is whose.
+pub fn from_two_bookmarks(returned: Book, turns: Ranking, number: PageNumber) -> Reason? {
+  bookmark = try returned.page(number).bookmark
+  listed = shortlist.of(returned, bookmark.place)
+  first = try InCoffee.on(returned.page(returned.bookmarks[listed.first]))
+  last = try InCoffee.on(returned.page(returned.bookmarks[listed.last]))
+  reader = try listed.readers.first_where(owner => {
+    rules_out(first, owner, turns) and rules_out(last, owner, turns)
+  })
+
+  :two_bookmarks(listed, reader, first, last)
+}
+
+fn rules_out(found: InCoffee, owner: Reader, turns: Ranking) -> Bool {
+  found.bookmark.is_stained != (turns.place_of(owner) < turns.place_of(found.stain.spiller))
+}
