@@ -66,6 +66,9 @@
 - For the last two, the whole reason says whose the bookmark must be, the pages of the furthest notes
   that show it, and whom she put on the wrong side of whose spill, with the apology's page. Where the
   notes leave two people, it names both and doesn't say which, even if one of them is the spiller.
+- The banner sums that up, and says to press `r`. In the open book, `r` lays the whole reason over
+  the printed story, or puts it away. It goes with her from page to page, covers no note, bookmark or
+  caption, and lasts as long as the banner. It's neither a hint nor a try.
 - The right order leaves her on the card, which says so, and takes away any banner. The message stays
   until she changes the order or fills the card, and undoing that doesn't bring it back. A key that
   leaves the order as it was doesn't dismiss it.

@@ -18,7 +18,12 @@ const max_scroll = (page_count - 1) * page_art.height
 pub type Screen = rules | reading | edge | card | worksheet | ending
 
 // Why her last answer was wrong. It's shown whenever its page is.
-pub data Rebuttal { page: PageNumber, text: Text, whole_reason: Text? = none }
+pub data Rebuttal {
+  page: PageNumber,
+  text: Text,
+  whole_reason: Text? = none,  // if there's more to it than the banner has room for
+  is_reason_open: Bool = false,
+}
 
 pub type Game {
   pub readonly volume: Frozen<Volume>,
@@ -230,6 +235,12 @@ fn Game.rebut(edit self, take shown: Rebuttal) {
   @open_at(shown.page)
   @rebuttal = shown
   @screen = :reading
+}
+
+pub fn Game.toggle_reason(edit self) {
+  if edit @rebuttal is some(shown) and shown.whole_reason is not none {
+    shown.is_reason_open = not shown.is_reason_open
+  }
 }
 
 pub fn Game.replay_next_loan(edit self) { @loans_replayed = min(@loans_replayed + 1, reader_count) }

@@ -1,6 +1,6 @@
 // Hands in the order alone. Book 7's answer is Edie, Dev, Fitz, Ada, Bram and Cleo, with bookmarks
 // 4, 6, 3, 5, 1 and 2. Six initials or six bookmarks bring the pencil back to the row it was on.
-import ./player { Player, banner_on, down, reason_on, up }
+import ./player { Player, banner_on, down, left, reason_on, right, up }
 
 const invitation = "Enter hands in the order alone."
 const confirmation = "That's the right order. Now give everyone a bookmark."
@@ -76,7 +76,7 @@ test "once the book is solved, an order isn't a try, and doesn't bring back the 
 test "an order that only the coffee contradicts is refused, whatever bookmarks she has dealt" {
   var she = at_card()
   expect banner_on(she.press(each("efdabc", "fedabc") + each("", "3", "46351") + "\r"))
-    == "114: The notes make this bookmark Fitz's, but in your order Fitz can't have left it."
+    == "114: The notes make this bookmark Fitz's, but in your order Fitz can't have left it. Press r for the whole reason."
   expect prompt_on(she.press("\t")) == invitation
 }
 
@@ -135,4 +135,24 @@ test "a page that's enough by itself goes ahead of a bookmark whose owner the no
   expect banner_on(shown)
     == "165: You put Dev after Ada, but Dev's note is blurred by the seawater that Ada spilled on page 166."
   expect she.press("r") == shown
+}
+
+test "the whole reason goes with her to the pages that it names, until she puts it away" {
+  var she = at_card()
+  folded = she.press("efdabc\r")
+  words = reason_on(she.press("r"))
+  at_note = she.press(left.repeat(7))
+  expect reason_on(at_note) == words and at_note.contains("PAGE 107") and at_note.contains("—Fitz")
+  for detour in ["zz", "\t\t", "ww", "?k"] { expect she.press(detour) == at_note }
+  expect reason_on(she.press("r")) == "" and she.press("r") == at_note
+  expect she.press("r" + right.repeat(7)) == folded
+}
+
+test "the whole reason lasts as long as its banner, and the next one starts put away" {
+  var she = at_card()
+  expect reason_on(she.press("efdabc\rr\tedfabc\t")).contains("You put Fitz before Dev")
+  (typed, has_reason) =
+    each(("", false), ("abcdef", false), ("efdabc463512", false), ("fedabc", true))
+  shown = she.press("\t{typed}\r" + if typed.is_empty() { "\t" } else { "" })
+  expect reason_on(shown) == "" and (she.press("r") != shown) == has_reason
 }

@@ -92,6 +92,7 @@ fn press_while_reading(edit state: Game, key: Key) {
     :left => state.turn_pages(-1)
     :right | :char(' ') => state.turn_pages(1)
     :char('z') => state.show(:edge)
+    :char('r') => state.toggle_reason()
     else => leaf_through(edit state, key)
   }
 }

@@ -6,7 +6,7 @@ import ./sheet { Pen, Sheet }
 import ./stain_art { Blot }
 import ./voices
 
-const margin_left = 34
+pub const margin_left = 34
 const margin_width = 23
 
 // The first note on a page keeps to the outer edge, and a later one has to get around it.

@@ -4,7 +4,8 @@ import ./book { PageNumber, page_count }
 import ./captions
 import ./card_screen
 import ./edge_art
-import ./game { Game }
+import ./game { Game, Rebuttal }
+import ./note_art
 import ./novel { wrap }
 import ./page_art
 import ./sheet { Pen, Sheet }
@@ -48,14 +49,32 @@ fn visible_pages(state: Game, rows: Size) -> Sheet {
 
 fn draw_page(state: Game, number: PageNumber) -> Sheet {
   var art = page_art.draw(state.volume, number)
-  if state.rebuttal is some(shown) and shown.page == number { add_banner(edit art, shown.text) }
+  shown = state.rebuttal else return art
+  if shown.page == number { add_banner(edit art, shown) }
+
+  // The reason goes with her, so that she can check each page that it names.
+  if shown.is_reason_open and number == state.page_number() and shown.whole_reason is some(reason) {
+    add_reason(edit art, reason)
+  }
+
   art
 }
 
 // It covers the foot of the page, below the notes and the bookmark.
-fn add_banner(edit page: Sheet, text: Str) {
-  lines = wrap("NOT SO. {text}", page.width - 2)
+fn add_banner(edit page: Sheet, shown: Rebuttal) {
+  var lines = wrap("NOT SO. {shown.text}", page.width - 2)
+  if shown.whole_reason is not none { lines.push("Press r for the whole reason.") }
   var banner = Sheet.new(page.width, lines.size, stamp_red)
   banner.write_lines(1, 0, lines, Pen { color: sheet.cream, is_bold: true })
   page.paste(0, page.height - banner.height, banner)
+}
+
+// It covers the printed story, above the banner and beside the margin.
+fn add_reason(edit page: Sheet, reason: Str) {
+  lines = wrap(reason, note_art.margin_left - 2)
+  var slip = Sheet.new(note_art.margin_left, lines.size + 1, stamp_red)
+  pen = Pen { color: sheet.cream }
+  slip.write_lines(1, 0, lines, pen)
+  slip.write_centered(slip.width / 2, lines.size, "────── r puts this away ──────", pen)
+  page.paste(0, 1, slip)
 }

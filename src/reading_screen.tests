@@ -4,9 +4,12 @@ import ./invent { BookNumber }
 import ./keepsake { Keepsake }
 import ./legibility { check_marks, clear_rows }
 import ./objection { Objection }
-import ./player { Player, beside_page, down, keys_for, left_part, up }
+import ./player { Player, beside_page, down, keys_for, left_part, reason_on, up }
 import ./rebuttal
-import ./samples { all_clues, answer_of }
+import ./refutation { Reason }
+import ./samples { all_clues, answer_of, ranking }
+import ./shortlist { FurthestNote, Shortlist }
+import ./step { InCoffee }
 
 fn swapped(ranking: Ranking, first: Int, second: Int) -> Ranking {
   var places = ranking.places
@@ -108,13 +111,80 @@ test "no rebuttal's banner reaches the rows that hold the marks" {
     for order in ["abcdef", "fedcba"] {
       guess = answer_of(order, order)
       var art = Sheet.new(page_art.width, page_art.height)
-      add_banner(edit art, rebuttal.explain(reason, guess, [234, 235, 236, 237, 238, 239]))
+      text = rebuttal.explain(reason, guess, [234, 235, 236, 237, 238, 239])
+      add_banner(edit art, Rebuttal { page: 238, text })
       if reason is :bookmark(_, _, _) {
-        add_banner(edit art, rebuttal.summarize(:by_itself(reason), guess.turns))
+        alone = rebuttal.summarize(:by_itself(reason), guess.turns)
+        add_banner(edit art, Rebuttal { page: 238, text: alone })
       }
 
       expect legibility.plain_rows(art).first_items(clear_rows).all(row => row.is_blank())
     }
+  }
+}
+
+test "on any page, the whole reason covers no note, bookmark, caption or banner" {
+  set_time_limit(120s)
+  var she = Player.new(24)
+  _ = she.press("\tefbacd\r")
+  whole = she.state.rebuttal?.whole_reason else panic("it takes two bookmarks")
+  for page in copy she.state.volume.puzzle.book.pages {
+    if not page.has_note_or_bookmark() { continue }
+    she.state.open_at(page.number)
+    (opened, closed) = (she.press("r"), she.press("r"))
+    expect reason_on(opened) == whole
+    for row, line in opened.lines() {
+      covered = if 1 < row <= clear_rows { 34 } else { 0 }
+      expect right_part(line, covered) == right_part(closed.lines()[row], covered)
+    }
+
+    check_marks(
+      page,
+      opened.lines()[1..=page_art.height].map(line => left_part(line, page_art.width)),
+    )
+  }
+}
+
+fn right_part(line: Str, from: Int) -> Text { line[left_part(line, from).size..] }
+
+// Every page has three digits, and every name but Ada's and Dev's has four letters.
+test "the longest reasons and their banners fit their room" {
+  (first, size) = (each(0..6), each(1, 2))
+  if first + size > 6 { return }
+  cast: List<Reader> = [:bram, :cleo, :edie, :fitz, :ada, :dev]
+  witnesses = cast[if first == 0 { size } else { 0 }..6 - first]
+  owners = Shortlist {
+    first,
+    last: first + size - 1,
+    readers: cast[..size],
+    notes: witnesses.map(writer => FurthestNote { writer, page: 200 + Int(writer) }),
+  }
+
+  coffees = [each(Reader.edie, :bram), :fitz].map(spiller => InCoffee {
+    page: 238,
+    bookmark: Bookmark { place: first, is_stained: spiller is :bram or each(true, false) },
+    stain: Stain { liquid: :coffee, source: 239, reach: 1, spiller },
+  })
+
+  var reasons: List<Reason> = [:one_bookmark(owners, coffees[1])]
+  if size == 2 {
+    reasons.push(:one_bookmark(owners, coffees[0]))
+    reasons.push(:two_bookmarks(owners, :bram, coffees[0], coffees[1]))
+  }
+
+  turns = ranking(each("abcdef", "fedcba"))
+  for reason in reasons {
+    whole = rebuttal.whole_reason(reason, turns) else panic("it rests on the notes")
+    var banner = Sheet.new(page_art.width, page_art.height), slip = copy banner
+    add_banner(edit banner, Rebuttal {
+      page: 238,
+      text: rebuttal.summarize(reason, turns),
+      whole_reason: whole,
+    })
+
+    add_reason(edit slip, whole)
+    expect legibility.plain_rows(banner).first_items(clear_rows).all(row => row.is_blank())
+    expect legibility.plain_rows(slip)[clear_rows..].all(row => row.is_blank())
   }
 }
 

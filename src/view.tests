@@ -194,6 +194,7 @@ const any_keys = [
   "j",
   "z",
   "p",
+  "r",
   "?",
   "x",
   "w",

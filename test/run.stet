@@ -1,6 +1,6 @@
 // Plays book 1 in the built program, PROGRAM, on a terminal of its own: a look at the pages and the
-// edge, every hint that there is, a wrong order alone and the right one, a wrong answer, and then
-// the right one.
+// edge, every hint that there is, two wrong orders alone and the right one, a wrong answer, and
+// then the right one.
 import exec
 import net
 import settings
@@ -45,12 +45,16 @@ fn main() {
   wait_for(terminal, edit screen, "No. 1")
   terminal.add("\t\r".bytes)
   wait_for(terminal, edit screen, "NOT SO. You put")
+  terminal.add("\tbfadce\r".bytes)
+  wait_for(terminal, edit screen, "Press r for the whole reason.")
+  terminal.add("r".bytes)
+  wait_for(terminal, edit screen, "The bookmark on page")
   terminal.add("\tbfacde\r".bytes)
   wait_for(terminal, edit screen, "That's the right order.")
   terminal.add("356124\r".bytes)
   wait_for(terminal, edit screen, "You had Cleo giving up on page 42")
   terminal.add("\tbfacde356214\r".bytes)
-  wait_for(terminal, edit screen, "Solved in 4 tries, with")
+  wait_for(terminal, edit screen, "Solved in 5 tries, with")
   terminal.add("q".bytes)
 
   // Read to the end, since it can't end while the terminal's buffer is full.
