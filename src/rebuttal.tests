@@ -51,6 +51,30 @@ test "an order's rebuttal names a bookmark's owner as far as the notes settle it
     )
 }
 
+fn reason_in(number: BookNumber, initials: Str) -> Text? {
+  found = try invent.new_puzzle(number).contradict_order(ranking(initials))
+  whole_reason(found.reason, ranking(initials))
+}
+
+test "a reason cites just the notes that it needs, at either end of the book" {
+  expect reason_in(1, "bfadce")
+    == "The bookmark on page 42 is Dev's, since the five later bookmarks go to Cleo, Edie, Bram, Fitz and Ada, who wrote on pages 60, 84, 94, 166 and 205. You put Dev before Cleo, but it's clean, on top of the coffee that Cleo spilled on page 44."
+  expect reason_in(14, "decbaf")
+    == "The bookmark on page 175 is Bram's, since Bram wrote on page 164, and the last bookmark goes to Cleo, who wrote on page 197. You put Bram after Cleo, but it's stained by the coffee that Cleo spilled on page 173."
+}
+
+test "if the spiller is one of the two, the reason covers that, and still doesn't say which" {
+  expect reason_in(127, "acedbf")
+    == "The bookmark on page 179 is Dev's or Edie's, since they wrote on pages 154 and 175. You put Dev after Edie, and a bookmark goes in last, so in your order it would be clean whichever of them left it. But it's stained by the coffee that Edie spilled on page 175."
+  expect reason_in(93, "dfeabc")
+    == "The bookmarks on pages 35 and 75 are Ada's and Fitz's, one way round or the other, since the four later bookmarks go to Edie, Cleo, Dev and Bram, who wrote on pages 95, 131, 157 and 202. You put Ada after Edie, and a bookmark goes in last. But page 35's is stained by the coffee that Ada spilled on page 31, and page 75's is stained by the coffee that Edie spilled on page 71. So Ada can have left neither."
+}
+
+test "a page with two furthest notes is named once" {
+  expect wrote_on([FurthestNote { writer: :ada, page: 9 }, FurthestNote { writer: :dev, page: 9 }])
+    == "wrote on page 9"
+}
+
 test "a stained bookmark rules out putting its spiller first, ahead of a later note" {
   made = invent.new_puzzle(3)
   (page, text) = rebuttal_of_order(made, "facebd")
@@ -280,9 +304,9 @@ fn check_whole_reason(
   }
 }
 
-// Some of book 24's orders take two bookmarks, and some of book 81's can do with a later one.
+// Between them, these books have each form of reason.
 test "every wrong order of a book gets the page that's due, and a true rebuttal" {
-  made = invent.new_puzzle(each(3, 7, 24, 81))
+  made = invent.new_puzzle(each(2, 3, 7, 24, 81, 93, 127))
   allowed = dealings_that_fit_the_notes(made.book)
   for turns in answer.all_rankings() { check_order(made, allowed, turns) }
 }
