@@ -299,3 +299,20 @@ test "the wheel does just what the arrows do, on any screen and after q" (presse
   expect she.press(before + wheel) == twin.press(before + arrow)
   expect she.state == twin.state
 }
+
+// Shift-Tab, Shift-Up, Ctrl-Right, Ctrl-A, Alt-A and Ctrl-Q.
+test "a key with Shift, Ctrl or Alt answers q's question, so the next q asks again" {
+  var she = Player.new(7)
+  _ = she.press("\tf")
+  she.session.resize(each((80, 24), (60, 20)))
+  before = she.press("")
+  question = she.press("q")
+  expect she.press(each("\x1b[Z", "\x1b[1;2A", "\x1b[1;5C", "\x01", "\x1ba", "\x11")) == before
+  expect she.press("q") == question and not she.session.has_quit()
+}
+
+test "Ctrl-C quits at q's question" {
+  var she = Player.new(7)
+  _ = she.press("\tfq\x03")
+  expect she.session.has_quit()
+}
