@@ -316,3 +316,49 @@ test "Ctrl-C quits at q's question" {
   _ = she.press("\tfq\x03")
   expect she.session.has_quit()
 }
+
+fn check_stays(edit she: Player, event: Event) {
+  before = copy she.state
+  _ = she.press("q")
+  she.session.send_event(event)
+  _ = she.press("")
+  expect she.state == before
+  _ = she.press("q")
+  expect not she.session.has_quit()
+  _ = she.press(" ")
+}
+
+test "on any screen and in any window, any key with any modifiers stays, and does nothing else" (
+  presses: Presses,
+  size: (Columns, Rows),
+  key: Key,
+) {
+  set_time_limit(120s)
+  var she = at_work(presses)
+  if not she.state.has_work_to_lose() { return }
+  she.session.resize(size)
+  for mods in tui.Mods.all {
+    if (key, mods) is (:char('q'), :plain) | (:char('c' | 'z' | 'l'), :ctrl) { continue }
+    check_stays(edit she, :key(key, mods))
+  }
+}
+
+// The library has no name for the middle of the keypad, and Shift-Insert arrives as a paste.
+test "a key that arrives as something else stays too" {
+  var she = at_work([])
+  check_stays(edit she, each(Event.unknown(copy "\x1b[1;2E".bytes), :paste("qq")))
+}
+
+test "Ctrl-Z, Ctrl-L, a click and the window's focus leave q's question up" {
+  var she = at_work([])
+  question = she.press("q")
+  expect she.press(each("\x1a", "\x0c", "\x1b[<0;5;5M\x1b[<0;5;5m", "\x1b[O\x1b[I")) == question
+}
+
+test "with no question up, a key with a modifier does nothing" (presses: Presses, key: Key) {
+  var she = at_work(presses)
+  before = copy she.state
+  for mods in tui.Mods.all[1..] { she.session.send_event(:key(key, mods)) }
+  _ = she.press("")
+  expect she.state == before
+}
