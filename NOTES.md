@@ -23,6 +23,7 @@
 11. A full card is judged as a whole, whatever she has handed in before.
 12. Anyone can check a rebuttal of an order from just the pages that it names, and where the
     bookmarks are. It tells no more about who left a bookmark than the furthest notes do.
+13. Once she has answered `q`'s question by staying, one `q` never loses her work.
 
 ## Other rules
 - A book has 240 pages, and nobody finishes it. The same six people borrow every book.
@@ -46,8 +47,9 @@
 - Closing the rules returns her to the screen that she came from, even the ending. Once she leaves
   the ending for the book, she gets back to it only by handing in the true answer again.
 - Nothing is saved. So `q` asks first if an unsolved book has anything on its card, in its notebook
-  or on its worksheet. The key or turn of the wheel that answers it does nothing else. Ctrl-C
-  doesn't ask.
+  or on its worksheet. Any other key stays, even with Shift, Ctrl or Alt, and so does a paste or a
+  turn of the wheel. What answers it does nothing else. Ctrl-Z, Ctrl-L and clicks leave the question
+  up, and Ctrl-C quits without asking.
 - In a window under 80 by 24, the game waits. She can quit, but no key plays it.
 - A book's number is any positive 64-bit integer, and a random one is at most 99,999. At the ending,
   `n` opens the next number.

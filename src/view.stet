@@ -36,16 +36,26 @@ pub fn show(edit state: Game, support: ColorSupport) {
 
 // Returns false for what the library should handle, such as Ctrl-C.
 fn handle(edit state: Game, event: Event, has_room: Bool) -> Bool {
-  key = key_of(event) else return false
-  if key == :char('q') {
-    ask_to_quit(edit state)
-  } else if state.is_confirming_quit {
+  if state.is_confirming_quit and means_stay(event) {
     state.is_confirming_quit = false
-  } else if has_room {
-    keys.press(edit state, key)
+    return true
   }
 
+  key = key_of(event) else return false
+  if key == :char('q') { ask_to_quit(edit state) } else if has_room { keys.press(edit state, key) }
+
   true
+}
+
+// What "any key to stay" takes in. Ctrl-C quits, Ctrl-Z suspends and Ctrl-L redraws.
+fn means_stay(event: Event) -> Bool {
+  match event {
+    :key(:char('q'), :plain) | :key(:char('c' | 'z' | 'l'), :ctrl) => false
+    // Shift-Insert arrives as a paste, and a key that the library has no name for as unknown.
+    :key(_, _) | :paste(_) | :unknown(_) => true
+    :mouse(_) => key_of(event) is not none
+    :focus_gained | :focus_lost | :answer(_, _) => false
+  }
 }
 
 // The wheel counts as the arrows.
