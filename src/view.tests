@@ -362,3 +362,19 @@ test "with no question up, a key with a modifier does nothing" (presses: Presses
   _ = she.press("")
   expect she.state == before
 }
+
+fn loans_on(shown: Str) -> Int { shown.count("gave up on p.") }
+
+test "the replay waits in a window that's too small, and then goes on from where it was" {
+  var she = Player.new(7)
+  _ = she.press("\tedfabc463512\r")
+  _ = she.wait(1200ms)
+  before = she.wait(1200ms)
+  expect loans_on(before) == 2 and before.contains("Edie") and before.contains("Dev")
+
+  she.session.resize((60, 20))
+  for _ in 0..10 { expect she.wait(1s).contains("80x24") }
+  she.session.resize((80, 24))
+  expect she.press("") == before
+  for loans in 3..=6 { expect loans_on(she.wait(1200ms)) == loans }
+}
