@@ -378,3 +378,23 @@ test "the replay waits in a window that's too small, and then goes on from where
   expect she.press("") == before
   for loans in 3..=6 { expect loans_on(she.wait(1200ms)) == loans }
 }
+
+type Pauses = List<u16> where it.size <= 4
+
+// It compares the whole game, so it covers any timer. A pause may begin before the next frame.
+test "nothing moves on in a window that's too small, whatever she presses and however long she waits" (
+  presses: Presses,
+  pauses: Pauses,
+  size: (Columns, Rows),
+) {
+  set_time_limit(120s)
+  var she = Player.new()
+  _ = she.press(each("", keys_for(she.state.volume.puzzle.truth)) + keys_of(presses))
+  before = copy she.state
+  she.session.resize(if size.0 < 80 or size.1 < 24 { size } else { (size.0, 23) })
+  for pause in pauses + [10_000, 10_000] {
+    _ = she.wait(Duration.from_ms(pause))
+    _ = she.press(keys_of(presses))
+    expect she.state == before
+  }
+}
