@@ -24,6 +24,7 @@
 12. Anyone can check a rebuttal of an order from just the pages that it names, and where the
     bookmarks are. It tells no more about who left a bookmark than the furthest notes do.
 13. Once she has answered `q`'s question by staying, one `q` never loses her work.
+14. In a window that's too small, nothing in the game moves on.
 
 ## Other rules
 - A book has 240 pages, and nobody finishes it. The same six people borrow every book.
@@ -50,7 +51,8 @@
   or on its worksheet. Any other key stays, even with Shift, Ctrl or Alt, and so does a paste or a
   turn of the wheel. What answers it does nothing else. Ctrl-Z, Ctrl-L and clicks leave the question
   up, and Ctrl-C quits without asking.
-- In a window under 80 by 24, the game waits. She can quit, but no key plays it.
+- A window under 80 by 24 is too small. She can quit there, but no key plays the game. The ending's
+  replay waits, as it does behind the rules, and then goes on from where it was.
 - A book's number is any positive 64-bit integer, and a random one is at most 99,999. At the ending,
   `n` opens the next number.
 - A terminal with only 16 colors gets none. Without color, only a blot's rim is drawn.

@@ -1,4 +1,5 @@
 // Joins the game to the terminal.
+import bytes { encode_to, try_decode }
 import colors { ColorSupport }
 import extra/term_ui as ui
 import extra/tui { Event, Frame, Key, Style }
@@ -24,14 +25,28 @@ pub fn show(edit state: Game, support: ColorSupport) {
     has_room = width >= columns and height >= min_rows
     ui.on_event(event => handle(edit state, event, has_room))
     if has_room {
+      run_replay(edit state)
       ui.canvas((edit frame) => draw(edit frame, state, support))
     } else {
       ui.canvas((edit frame) => draw_notice(edit frame, state))
     }
   })
+}
 
-  is_replaying = state.screen is :ending and state.loans_replayed < answer.reader_count
-  if is_replaying and ui.every("replay", loan_time) { state.replay_next_loan() }
+// The timer runs only while this is called, so the replay waits whenever it's out of sight.
+fn run_replay(edit state: Game) {
+  if state.screen is not :ending or state.loans_replayed == answer.reader_count { return }
+
+  // A beat that comes with a resize is seen while `show` still has the old size. So its loan waits
+  // inside a new element, which runs only once the window has been laid out again.
+  ui.with_state("replay", "beat", false, try_decode<Bool>, encode_to<Bool>, (edit is_due) => {
+    if ui.every("loan", loan_time) { is_due = true }
+    if not is_due { return }
+    ui.with_size(height: :fixed(0), (_, _) => {
+      is_due = false
+      state.replay_next_loan()
+    })
+  })
 }
 
 // Returns false for what the library should handle, such as Ctrl-C.

@@ -372,8 +372,10 @@ test "the replay waits in a window that's too small, and then goes on from where
   before = she.wait(1200ms)
   expect loans_on(before) == 2 and before.contains("Edie") and before.contains("Dev")
 
+  // In one long wait, the next loan falls due in the same frame as the resize.
   she.session.resize((60, 20))
-  for _ in 0..10 { expect she.wait(1s).contains("80x24") }
+  steps = each(10, 1)
+  for _ in 0..steps { expect she.wait(10s / steps).contains("80x24") }
   she.session.resize((80, 24))
   expect she.press("") == before
   for loans in 3..=6 { expect loans_on(she.wait(1200ms)) == loans }
