@@ -30,7 +30,7 @@ test "a tall window shows the pages on either side" {
 
 test "a small window says what it needs" {
   var small = Player.new(size: each((79, 24), (80, 23), (30, 1)))
-  expect small.press("").contains("80x24")
+  expect small.press("").trim() == "Needs an 80x24 window."
 }
 
 test "n and p visit every page that has a note or a bookmark" {
