@@ -111,7 +111,7 @@ fn draw_notice(edit frame: Frame, state: Game) {
   notice = if state.is_confirming_quit {
     quit_question(state)
   } else {
-    "Needs a {columns}x{min_rows} window."
+    "Needs an {columns}x{min_rows} window."
   }
 
   for row, line in wrap(notice, frame.columns) { frame.put(0, row, line, Style {}) }
