@@ -173,6 +173,7 @@ pub fn Game.hand_in(edit self) {
         and any found: Refutation {
           found.page == shown.page
             and made.is_fair_to_order(turns, found)
+            and found.can_be_checked(turns, made.book)
             and shown.text == rebuttal.summarize(found.reason, turns)
             and shown.whole_reason == rebuttal.whole_reason(found.reason, turns)
         }

@@ -7,6 +7,7 @@ import ./history { History }
 import ./layout
 import ./objection { Objection }
 import ./refutation { Refutation }
+import ./trail
 
 pub type Puzzle { pub readonly book: Book, pub readonly truth: Answer }
   // The book allows the true answer, and no other.
@@ -131,10 +132,15 @@ pub spec fn Puzzle.refutes_order_at(self, turns: Ranking, number: PageNumber) ->
 
 // Returns none for the right order. The reasons that are easier to check go first.
 pub fn Puzzle.contradict_order(self, turns: Ranking) -> Refutation? {
+  proved require trail.is_laid(self)
+  claim never panics
   claim (result is none) == (turns == @truth.turns)
   claim if result is some(found) {
     @refutes_order_at(turns, found.page) and @is_fair_to_order(turns, found)
   }
+
+  // She can check it from just the pages that it points to.
+  claim if result is some(found) { found.can_be_checked(turns, @book) }
 
   guess = Answer { ..@truth, turns }
   for index, page in @book.pages {
@@ -150,32 +156,39 @@ pub fn Puzzle.contradict_order(self, turns: Ranking) -> Refutation? {
   }
 
   // The notes never settle the order, so it can still be wrong about a bookmark in coffee.
-  for page in @book.bookmarks {
+  for index, _ in @book.pages {
+    invariant every earlier in 1..=index { allows_order_and_notes(turns, @book, earlier) }
+
+    page = index + 1
+    proof refutation.one_bookmark_is_exact(self, turns, page)
     if refutation.from_one_bookmark(@book, turns, page) is some(reason) {
+      proof refutation.a_true_reason_can_be_checked(Refutation { page, reason }, turns, @book)
       return Refutation { page, reason }
     }
   }
 
   found = try @contradict(guess)
+  proof refutation.two_bookmarks_are_enough(self, turns, found.page)
   reason = refutation.from_two_bookmarks(@book, turns, found.page)
     else panic("an invented book's notes leave just two bookmarks open")
+  proof refutation.a_true_reason_can_be_checked(
+    Refutation { page: found.page, reason },
+    turns,
+    @book,
+  )
   Refutation { page: found.page, reason }
 }
 
-// The page has marks that the order gets wrong, and the reason points to them.
+// The reason points to marks that are in the book, and that the order gets wrong.
 pub spec fn Puzzle.is_fair_to_order(self, turns: Ranking, found: Refutation) -> Bool {
-  (page, guess) = (@book.page(found.page), Answer { ..@truth, turns })
-  match found.reason {
-    :by_itself(reason) => {
-      reason is not :wrote_beyond(_) and objection.is_fair(reason, page, guess, @book.bookmarks)
-    }
-    :one_bookmark(_, here) => here.page == found.page and here.is_shown_by(@book)
-    :two_bookmarks(_, _, first, last) => {
-      (first.page == found.page or last.page == found.page)
-        and first.is_shown_by(@book)
-        and last.is_shown_by(@book)
-    }
-  }
+  :by_itself(reason) = found.reason else return found.is_true_of_bookmarks(turns, @book)
+  reason is not :wrote_beyond(_)
+    and objection.is_fair(
+      reason,
+      @book.page(found.page),
+      Answer { ..@truth, turns },
+      @book.bookmarks,
+    )
 }
 
 proof fn ruling_out_is_exact(made: Puzzle, turns: Ranking, number: PageNumber) {

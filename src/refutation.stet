@@ -1,10 +1,15 @@
 // Why an order is wrong, in terms that she can check. This module sees the book, and never its
 // answer.
-import ./answer { Ranking, Reader }
-import ./book { Book, PageNumber }
+part proofs/refutation
+
+import ./answer { Answer, Place, Ranking, Reader }
+import ./book { Book, PageNumber, allows_order, allows_order_and_notes, explains, notes_allow }
+import ./layout
 import ./objection { Objection }
+import ./puzzle { Puzzle }
 import ./shortlist { Shortlist }
 import ./step { InCoffee }
+import ./trail
 
 pub type Reason =
   | by_itself(Objection)  // The page is enough, whoever left the bookmarks.
@@ -13,8 +18,31 @@ pub type Reason =
 
 pub data Refutation { page: PageNumber, reason: Reason }
 
+// The pages that the reason points to contradict the order, however the bookmarks are dealt.
+pub spec fn Refutation.can_be_checked(self, turns: Ranking, returned: Book) -> Bool {
+  every stops: Ranking {
+    any number: PageNumber {
+      @points_to(number)
+        and not explains(Answer { turns, stops }, returned.page(number), returned.bookmarks)
+    }
+  }
+}
+
+spec fn Refutation.points_to(self, number: PageNumber) -> Bool {
+  match @reason {
+    :by_itself(_) => number == @page
+    :one_bookmark(listed, found) =>
+      number == found.page or listed.notes.any(note => note.page == number)
+    :two_bookmarks(listed, _, first, last) => {
+      number == first.page or number == last.page or listed.notes.any(note => note.page == number)
+    }
+  }
+}
+
 // Returns none unless the page has a bookmark that nobody on its shortlist can have left.
 pub fn from_one_bookmark(returned: Book, turns: Ranking, number: PageNumber) -> Reason? {
+  claim never panics
+
   found = try InCoffee.on(returned.page(number))
   listed = shortlist.of(returned, found.bookmark.place)
   if not listed.readers.all(reader => rules_out(found, reader, turns)) { return none }
@@ -24,6 +52,8 @@ pub fn from_one_bookmark(returned: Book, turns: Ranking, number: PageNumber) -> 
 // Returns none unless someone on the shortlist of this page's bookmark can have left neither it nor
 // its neighbor. The two come in the book's order, so that nothing hints at whose is whose.
 pub fn from_two_bookmarks(returned: Book, turns: Ranking, number: PageNumber) -> Reason? {
+  claim never panics
+
   bookmark = try returned.page(number).bookmark
   listed = shortlist.of(returned, bookmark.place)
   first = try InCoffee.on(returned.page(returned.bookmarks[listed.first]))

@@ -1,17 +1,70 @@
 // Who can have left a bookmark, going by the borrowers' furthest notes. This module sees the book,
 // and never its answer.
-import ./answer { Place, Reader, reader_count }
-import ./book { Book, PageNumber }
+part proofs/shortlist
+
+import ./answer { Place, Ranking, Reader, reader_count, swapped }
+import ./book { Book, PageNumber, notes_allow }
+import ./puzzle { Puzzle }
+import ./trail
 
 pub data FurthestNote { writer: Reader, page: PageNumber }
 
 // `readers` left the bookmarks from `first` to `last`, in some order, and `notes` show it.
 pub data Shortlist { first: Place, last: Place, readers: List<Reader>, notes: List<FurthestNote> }
 
+// The book has these furthest notes, and they're enough to show who left these bookmarks.
+pub spec fn Shortlist.is_shown_by(self, returned: Book) -> Bool {
+  @notes.all(note => note.is_shown_by(returned)) and every stops: Ranking {
+    if @notes.all(note => note.page <= returned.bookmarks[stops.place_of(note.writer)]) {
+      every reader: Reader {
+        @readers.has(reader) == (@first <= stops.place_of(reader) <= @last)
+      }
+    }
+  }
+}
+
+// It names someone just if the book's notes allow them each of these bookmarks.
+pub spec fn Shortlist.has_just_those_allowed(self, returned: Book) -> Bool {
+  every reader: Reader {
+    every place in @first..=@last {
+      @readers.has(reader) == any stops: Ranking {
+        notes_allow(stops, returned) and stops.place_of(reader) == place
+      }
+    }
+  }
+}
+
+spec fn FurthestNote.is_shown_by(self, returned: Book) -> Bool {
+  returned.page(@page).has_note_by(@writer) and every later: PageNumber {
+    if later > @page { not returned.page(later).has_note_by(@writer) }
+  }
+}
+
 // An invented book's notes settle every bookmark but for two neighbors, which share a shortlist.
 pub fn of(returned: Book, place: Place) -> Shortlist {
+  claim never panics
+  claim every reader: Reader {
+    result.readers.has(reader)
+      == (result.first <= bookmarks_passed(returned, reader) <= result.last)
+  }
+
+  claim every note in result.notes { note.is_shown_by(returned) }
+  claim every reader: Reader {
+    passed = bookmarks_passed(returned, reader)
+    if passed >= max(result.first, 1) {
+      any note in result.notes {
+        note.writer == reader and returned.bookmarks[passed - 1] < note.page
+      }
+    }
+  }
+
   first = if are_taken_from(returned, place) { place } else { place - 1 }
-  last = if are_taken_from(returned, place + 1) { place } else { place + 1 }
+  last = if place == reader_count - 1 or are_taken_from(returned, place + 1) {
+    place
+  } else {
+    place + 1
+  }
+
   readers = Reader.all.filter(reader => first <= bookmarks_passed(returned, reader) <= last)
 
   // A note that's before every bookmark shows nothing.
@@ -26,11 +79,23 @@ fn are_taken_from(returned: Book, place: Int) -> Bool {
 }
 
 fn bookmarks_passed(returned: Book, reader: Reader) -> Int {
+  claim 0 <= result <= reader_count
+  claim every place: Place {
+    (place < result) == any number: PageNumber {
+      returned.bookmarks[place] < number and returned.page(number).has_note_by(reader)
+    }
+  }
+
   furthest = furthest_note(returned, reader) else return 0
   returned.bookmarks.count(page => page < furthest.page)
 }
 
 fn furthest_note(returned: Book, writer: Reader) -> FurthestNote? {
+  claim if result is some(note) { note.writer == writer and note.is_shown_by(returned) }
+  claim if result is none {
+    every number: PageNumber { not returned.page(number).has_note_by(writer) }
+  }
+
   index = try returned.pages.find_last_where(page => page.has_note_by(writer))
   FurthestNote { writer, page: index + 1 }
 }

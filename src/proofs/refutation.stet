@@ -1,0 +1,252 @@
+// In an invented book, one bookmark or two are always enough, and she can check them.
+part of refutation
+
+// The book has this bookmark in coffee, and the shortlist has just those whom the notes allow it.
+pub spec fn lists_owners(listed: Shortlist, found: InCoffee, returned: Book) -> Bool {
+  found.is_shown_by(returned)
+    and listed.is_shown_by(returned)
+    and listed.first <= found.bookmark.place <= listed.last
+    and listed.has_just_those_allowed(returned)
+}
+
+// The order puts them on the wrong side of the spill, for this bookmark to be theirs.
+pub spec fn is_misplaced(reader: Reader, found: InCoffee, turns: Ranking) -> Bool {
+  (turn, spill) = (turns.place_of(reader), turns.place_of(found.stain.spiller))
+  if found.bookmark.is_stained { turn >= spill } else { turn < spill }
+}
+
+// Each thing that it says of the bookmarks is so.
+pub spec fn Refutation.is_true_of_bookmarks(self, turns: Ranking, returned: Book) -> Bool {
+  match @reason {
+    :by_itself(_) => true
+    :one_bookmark(listed, found) => {
+      found.page == @page and lists_owners(listed, found, returned) and every reader: Reader {
+        if listed.readers.has(reader) { is_misplaced(reader, found, turns) }
+      }
+    }
+    :two_bookmarks(listed, reader, first, last) => {
+      (first.page == @page or last.page == @page)
+        and lists_owners(listed, first, returned)
+        and lists_owners(listed, last, returned)
+        and first.bookmark.place == listed.first
+        and last.bookmark.place == listed.last
+        and listed.last == listed.first + 1
+        and listed.readers.has(reader)
+        and is_misplaced(reader, first, turns)
+        and is_misplaced(reader, last, turns)
+    }
+  }
+}
+
+pub proof fn a_true_reason_can_be_checked(shown: Refutation, turns: Ranking, returned: Book) {
+  require layout.is_sound(returned),
+    shown.is_true_of_bookmarks(turns, returned),
+    shown.reason is not :by_itself(_)
+  claim shown.can_be_checked(turns, returned)
+
+  prove every stops: Ranking {
+    any number: PageNumber {
+      shown.points_to(number)
+        and not explains(Answer { turns, stops }, returned.page(number), returned.bookmarks)
+    }
+  } by {
+    guess = Answer { turns, stops }
+    match shown.reason {
+      :by_itself(_) => {}
+      :one_bookmark(listed, found) => {
+        notes_bind(listed, guess, returned)
+        coffee_binds(found, guess, returned)
+      }
+      :two_bookmarks(listed, _, first, last) => {
+        notes_bind(listed, guess, returned)
+        coffee_binds(first, guess, returned)
+        coffee_binds(last, guess, returned)
+      }
+    }
+  }
+}
+
+proof fn notes_bind(listed: Shortlist, guess: Answer, returned: Book) {
+  require layout.is_sound(returned), listed.is_shown_by(returned)
+  claim (any note in listed.notes {
+    not explains(guess, returned.page(note.page), returned.bookmarks)
+  })
+    or every reader: Reader {
+      listed.readers.has(reader) == (listed.first <= guess.stops.place_of(reader) <= listed.last)
+    }
+}
+
+proof fn coffee_binds(found: InCoffee, guess: Answer, returned: Book) {
+  require layout.is_sound(returned), found.is_shown_by(returned)
+  claim explains(guess, returned.page(found.page), returned.bookmarks)
+    == not is_misplaced(guess.stops.reader_at(found.bookmark.place), found, guess.turns)
+
+  prove layout.fits_its_margin(returned.page(found.page))
+}
+
+// If a page can be explained at all, then only a bookmark in coffee can fail a dealing that the
+// notes allow.
+proof fn only_coffee_is_left(returned: Book, guess: Answer, number: PageNumber) {
+  require layout.is_sound(returned), notes_allow(guess.stops, returned)
+  require allows_order(guess.turns, returned.page(number), returned.bookmarks)
+  claim explains(guess, returned.page(number), returned.bookmarks)
+    or InCoffee.on(returned.page(number)) is not none
+}
+
+pub proof fn one_bookmark_is_exact(made: Puzzle, turns: Ranking, number: PageNumber) {
+  require trail.is_laid(made), allows_order(turns, made.book.page(number), made.book.bookmarks)
+
+  spec reason = from_one_bookmark(made.book, turns, number)
+  claim (reason is none) == allows_order_and_notes(turns, made.book, number)
+  claim if reason is some(given) {
+    given is :one_bookmark(_, _)
+      and Refutation { page: number, reason: given }.is_true_of_bookmarks(turns, made.book)
+  }
+
+  returned = made.book
+  prove notes_allow(made.truth.stops, returned)
+  only_coffee_is_left(returned, Answer { ..made.truth, turns }, number)
+  found = InCoffee.on(returned.page(number)) else return
+  shortlist.is_exact(made, found.bookmark.place)
+  prove every stops: Ranking {
+    explains(Answer { turns, stops }, returned.page(number), returned.bookmarks)
+      == not is_misplaced(stops.reader_at(found.bookmark.place), found, turns)
+  } by {
+    coffee_binds(found, Answer { turns, stops }, returned)
+  }
+
+  listed = shortlist.of(returned, found.bookmark.place)
+  prove every reader: Reader {
+    if listed.readers.has(reader) and not is_misplaced(reader, found, turns) {
+      allows_order_and_notes(turns, returned, number)
+    }
+  } by {
+    prove any stops: Ranking {
+      notes_allow(stops, returned) and stops.place_of(reader) == found.bookmark.place
+    }
+
+    prove every stops: Ranking {
+      if stops.place_of(reader) == found.bookmark.place {
+        explains(Answer { turns, stops }, returned.page(number), returned.bookmarks)
+      }
+    }
+  }
+}
+
+spec fn is_true_pair(given: Reason?, returned: Book, turns: Ranking, number: PageNumber) -> Bool {
+  given is some(reason)
+    and reason is :two_bookmarks(_, _, _, _)
+    and Refutation { page: number, reason }.is_true_of_bookmarks(turns, returned)
+}
+
+// The true dealing fails on this page, but some other that the notes allow doesn't. That one has to
+// fail on another page, since the book has just one answer.
+pub proof fn two_bookmarks_are_enough(made: Puzzle, turns: Ranking, number: PageNumber) {
+  require trail.is_laid(made)
+  require every other: PageNumber { allows_order_and_notes(turns, made.book, other) }
+  require not explains(Answer { ..made.truth, turns }, made.book.page(number), made.book.bookmarks)
+  claim is_true_pair(from_two_bookmarks(made.book, turns, number), made.book, turns, number)
+
+  returned = made.book
+  prove turns != made.truth.turns
+  prove every stops: Ranking {
+    any other: PageNumber {
+      not explains(Answer { turns, stops }, returned.page(other), returned.bookmarks)
+    }
+  } by {
+    prove not book.explains_book(Answer { turns, stops }, returned)
+    layout.pages_know_their_numbers(returned)
+  }
+
+  prove every stops: Ranking {
+    every other: PageNumber {
+      if notes_allow(stops, returned)
+          and explains(Answer { turns, stops }, returned.page(number), returned.bookmarks)
+          and not explains(Answer { turns, stops }, returned.page(other), returned.bookmarks) {
+        is_true_pair(from_two_bookmarks(returned, turns, number), returned, turns, number)
+      }
+    }
+  } by {
+    both_are_open(made, Answer { turns, stops }, number, other)
+  }
+
+  prove allows_order_and_notes(turns, returned, number)
+  prove is_true_pair(from_two_bookmarks(returned, turns, number), returned, turns, number)
+}
+
+proof fn both_are_open(made: Puzzle, guess: Answer, number: PageNumber, other: PageNumber) {
+  spec returned = made.book
+
+  require trail.is_laid(made), notes_allow(guess.stops, returned)
+  require allows_order_and_notes(guess.turns, returned, other)
+  require not explains(
+    Answer { ..made.truth, turns: guess.turns },
+    returned.page(number),
+    returned.bookmarks,
+  )
+  require explains(guess, returned.page(number), returned.bookmarks)
+  require not explains(guess, returned.page(other), returned.bookmarks)
+
+  claim is_true_pair(
+    from_two_bookmarks(returned, guess.turns, number),
+    returned,
+    guess.turns,
+    number,
+  )
+
+  (turns, dealt) = (guess.turns, made.truth.stops)
+  prove notes_allow(dealt, returned)
+  only_coffee_is_left(returned, Answer { turns, stops: dealt }, number)
+  only_coffee_is_left(returned, guess, other)
+  (some(here), some(there)) =
+    (InCoffee.on(returned.page(number)), InCoffee.on(returned.page(other))) else return
+  prove here.is_shown_by(returned) and there.is_shown_by(returned)
+  prove returned.bookmarks[here.bookmark.place] == number
+    and returned.bookmarks[there.bookmark.place] == other
+  coffee_binds(here, Answer { turns, stops: dealt }, returned)
+  coffee_binds(here, guess, returned)
+  coffee_binds(there, guess, returned)
+
+  listed = shortlist.of(returned, here.bookmark.place)
+  shortlist.is_exact(made, here.bookmark.place)
+  (owner, rival) =
+    (dealt.reader_at(here.bookmark.place), guess.stops.reader_at(here.bookmark.place))
+  prove listed.readers.has(owner) and listed.readers.has(rival) and owner != rival
+  prove every stops: Ranking {
+    if notes_allow(stops, returned) {
+      every reader: Reader {
+        listed.readers.has(reader) == (listed.first <= stops.place_of(reader) <= listed.last)
+      }
+    }
+  }
+
+  prove listed.last == listed.first + 1
+
+  // Any other bookmark has the same owner in each dealing, and so would fail them all.
+  second = guess.stops.reader_at(there.bookmark.place)
+  prove every stops: Ranking {
+    if notes_allow(stops, returned)
+        and explains(Answer { turns, stops }, returned.page(other), returned.bookmarks) {
+      listed.readers.has(second)
+    }
+  } by {
+    coffee_binds(there, Answer { turns, stops }, returned)
+    prove stops.place_of(second) != there.bookmark.place
+  }
+
+  prove listed.readers.has(second)
+  prove listed.first <= there.bookmark.place <= listed.last
+    and there.bookmark.place != here.bookmark.place
+  prove listed.first <= guess.stops.place_of(owner) <= listed.last
+  has_the_other(guess.stops, owner, listed.first, here.bookmark.place, there.bookmark.place)
+  prove lists_owners(listed, here, returned) and lists_owners(listed, there, returned)
+  prove listed.readers.any(
+    reader => rules_out(here, reader, turns) and rules_out(there, reader, turns)
+  )
+}
+
+proof fn has_the_other(stops: Ranking, owner: Reader, first: Place, here: Place, there: Place) {
+  require first <= here <= first + 1, first <= there <= first + 1, here != there
+  require first <= stops.place_of(owner) <= first + 1, stops.reader_at(here) != owner
+  claim stops.reader_at(there) == owner
+}
