@@ -171,11 +171,6 @@ pub fn Puzzle.contradict_order(self, turns: Ranking) -> Refutation? {
   proof refutation.two_bookmarks_are_enough(self, turns, found.page)
   reason = refutation.from_two_bookmarks(@book, turns, found.page)
     else panic("an invented book's notes leave just two bookmarks open")
-  proof refutation.a_true_reason_can_be_checked(
-    Refutation { page: found.page, reason },
-    turns,
-    @book,
-  )
   Refutation { page: found.page, reason }
 }
 

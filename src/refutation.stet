@@ -1,5 +1,5 @@
-// Why an order is wrong, in terms that she can check. This module sees the book, and never its
-// answer.
+// Why an order is wrong, in terms that she can check. The code sees the book, and only the proofs
+// see its answer.
 part proofs/refutation
 
 import ./answer { Answer, Place, Ranking, Reader }

@@ -1,5 +1,5 @@
-// Who can have left a bookmark, going by the borrowers' furthest notes. This module sees the book,
-// and never its answer.
+// Who can have left a bookmark, going by the borrowers' furthest notes. The code sees the book, and
+// only the proofs see its answer.
 part proofs/shortlist
 
 import ./answer { Place, Ranking, Reader, reader_count, swapped }

@@ -80,8 +80,6 @@ proof fn coffee_binds(found: InCoffee, guess: Answer, returned: Book) {
   require layout.is_sound(returned), found.is_shown_by(returned)
   claim explains(guess, returned.page(found.page), returned.bookmarks)
     == not is_misplaced(guess.stops.reader_at(found.bookmark.place), found, guess.turns)
-
-  prove layout.fits_its_margin(returned.page(found.page))
 }
 
 // If a page can be explained at all, then only a bookmark in coffee can fail a dealing that the
@@ -104,15 +102,12 @@ pub proof fn one_bookmark_is_exact(made: Puzzle, turns: Ranking, number: PageNum
   }
 
   returned = made.book
-  prove notes_allow(made.truth.stops, returned)
   only_coffee_is_left(returned, Answer { ..made.truth, turns }, number)
   found = InCoffee.on(returned.page(number)) else return
   shortlist.is_exact(made, found.bookmark.place)
   prove every stops: Ranking {
     explains(Answer { turns, stops }, returned.page(number), returned.bookmarks)
       == not is_misplaced(stops.reader_at(found.bookmark.place), found, turns)
-  } by {
-    coffee_binds(found, Answer { turns, stops }, returned)
   }
 
   listed = shortlist.of(returned, found.bookmark.place)
@@ -123,12 +118,6 @@ pub proof fn one_bookmark_is_exact(made: Puzzle, turns: Ranking, number: PageNum
   } by {
     prove any stops: Ranking {
       notes_allow(stops, returned) and stops.place_of(reader) == found.bookmark.place
-    }
-
-    prove every stops: Ranking {
-      if stops.place_of(reader) == found.bookmark.place {
-        explains(Answer { turns, stops }, returned.page(number), returned.bookmarks)
-      }
     }
   }
 }
@@ -148,14 +137,10 @@ pub proof fn two_bookmarks_are_enough(made: Puzzle, turns: Ranking, number: Page
   claim is_true_pair(from_two_bookmarks(made.book, turns, number), made.book, turns, number)
 
   returned = made.book
-  prove turns != made.truth.turns
   prove every stops: Ranking {
     any other: PageNumber {
       not explains(Answer { turns, stops }, returned.page(other), returned.bookmarks)
     }
-  } by {
-    prove not book.explains_book(Answer { turns, stops }, returned)
-    layout.pages_know_their_numbers(returned)
   }
 
   prove every stops: Ranking {
@@ -169,11 +154,9 @@ pub proof fn two_bookmarks_are_enough(made: Puzzle, turns: Ranking, number: Page
   } by {
     both_are_open(made, Answer { turns, stops }, number, other)
   }
-
-  prove allows_order_and_notes(turns, returned, number)
-  prove is_true_pair(from_two_bookmarks(returned, turns, number), returned, turns, number)
 }
 
+// `guess` is that other dealing, and `other` is the page where it fails.
 proof fn both_are_open(made: Puzzle, guess: Answer, number: PageNumber, other: PageNumber) {
   spec returned = made.book
 
@@ -196,15 +179,11 @@ proof fn both_are_open(made: Puzzle, guess: Answer, number: PageNumber, other: P
 
   (turns, dealt) = (guess.turns, made.truth.stops)
   prove notes_allow(dealt, returned)
-  only_coffee_is_left(returned, Answer { turns, stops: dealt }, number)
-  only_coffee_is_left(returned, guess, other)
   (some(here), some(there)) =
     (InCoffee.on(returned.page(number)), InCoffee.on(returned.page(other))) else return
-  prove here.is_shown_by(returned) and there.is_shown_by(returned)
   prove returned.bookmarks[here.bookmark.place] == number
     and returned.bookmarks[there.bookmark.place] == other
   coffee_binds(here, Answer { turns, stops: dealt }, returned)
-  coffee_binds(here, guess, returned)
   coffee_binds(there, guess, returned)
 
   listed = shortlist.of(returned, here.bookmark.place)
@@ -234,12 +213,9 @@ proof fn both_are_open(made: Puzzle, guess: Answer, number: PageNumber, other: P
     prove stops.place_of(second) != there.bookmark.place
   }
 
-  prove listed.readers.has(second)
   prove listed.first <= there.bookmark.place <= listed.last
     and there.bookmark.place != here.bookmark.place
-  prove listed.first <= guess.stops.place_of(owner) <= listed.last
   has_the_other(guess.stops, owner, listed.first, here.bookmark.place, there.bookmark.place)
-  prove lists_owners(listed, here, returned) and lists_owners(listed, there, returned)
   prove listed.readers.any(
     reader => rules_out(here, reader, turns) and rules_out(there, reader, turns)
   )
