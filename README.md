@@ -19,6 +19,7 @@ The first screen gives the rules.
 | PgUp, PgDn, Home, End | ten pages, or to a cover | | |
 | n, p | the next or previous note or bookmark | | |
 | z | zoom out to the book's edge, and back | | |
+| r | show or put away the whole reason for a rebuttal, if its banner offers one | | |
 | j | jot the page in your notebook, or cross it out | | |
 | a to f | | put that borrower on this row | |
 | 1 to 6 | | give this row a bookmark | |
@@ -70,10 +71,13 @@ in src/deduction.stet. A clue is what a page's caption tells her, before it's pu
   ever confirmed. Within a book, the confirmation lasts just until she changes the order or fills
   the card, and only handing it in again brings it back.
 - A wrong order opens the book at the first page that contradicts it by itself, whoever left the
-  bookmarks. If there's none, it opens at the first that contradicts it given who really left them.
-  She may need other pages to check that one.
-- The rebuttal points to marks that are on that page, and that the order gets wrong given who really
-  left the bookmarks.
+  bookmarks. If there's none, it opens at the first that contradicts it in every dealing that the
+  notes allow, or failing that, at the first that does given who really left the bookmarks.
+- The reason points to marks that are in the book, and that the order gets wrong. The pages that it
+  points to contradict the order however the bookmarks are dealt, given whose stain is on them and
+  where the bookmarks are.
+- Where it says whose a bookmark must be, it lists exactly those whom the notes allow. The notes that
+  it cites are their writers' furthest, and are enough to show it.
 
 **The worksheet**
 - "Ada before Bram" and its mirror, "Bram before Ada", are both empty or have opposite marks, and so
@@ -105,7 +109,10 @@ A book that fails either check is thrown away as it's made, and it's proved that
 - The words. Every possible caption is read back as its clue, and rebuttals are compared with what
   the page and the guess show. A solver with reasoning of its own solves generated books from their
   captions, and five books from the screen.
-- That an order's rebuttal names no bookmark's owner, and that the card shows the right message.
+- That an order's rebuttal puts all of its reason in words, with the apology's page, and says no more
+  about who left a bookmark. It's read from the screen, and checked from just the pages that it names.
+- That `r` shows the whole reason, which fits, covers no clue and isn't a try.
+- That the card shows the right message.
 - That the marks are drawn, show without color, and stay clear of a rebuttal's banner. This is tried
   on generated books, and on every blot, keepsake and reply. Without color, the rim of the largest
   blots can be just a few dots, so there she relies on the caption.
@@ -115,7 +122,9 @@ A book that fails either check is thrown away as it's made, and it's proved that
   the marks that they name, are checked on an example.
 - That the worksheet's screen shows its marks, its cursor and its hint, and gives nothing else away.
   The same keys are played in two books with different answers.
-- That the terminal's keys and wheel reach the game, and that `q` asks before any work is lost.
+- That the terminal's keys and wheel reach the game, that `q` asks before any work is lost, and
+  that any other key stays.
+- That nothing moves on in a window that's too small.
 - Which key makes which entry on the card, the other keys, and the rest of the screen.
 
 ## The code
@@ -128,5 +137,6 @@ A book that fails either check is thrown away as it's made, and it's proved that
 | step, hint, explanation | The steps of reasoning, the choice of a hint, and the words for it |
 | trail, proofs/invent | The proof that hints can finish every book |
 | game, card, notebook, worksheet, keys | The player's state, and what she can do |
+| shortlist, refutation, proofs/shortlist, proofs/refutation | Who can have left a bookmark, and why an order is wrong |
 | clue, captions, rebuttal | What she's told about a page, and the words for it |
 | view, sheet, palette, *_art, *_screen | Drawing |

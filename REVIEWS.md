@@ -60,3 +60,6 @@ I found no bug. I looked where the review above didn't, and its three questions 
    waits" there, and the replay does wait behind the rules. Solve book 7 (Space, Tab,
    `edfabc463512`, Enter), shrink the window to 60 by 20, and restore it ten seconds later. All six
    loans have played unseen. Nothing is lost, since handing in the card again plays them again.
+
+## Since then
+The owner has settled all four questions, and NOTES.md has the rules.
