@@ -1,30 +1,28 @@
 # Notes
 
-## Open questions about the spec
-- Should a rebuttal that takes two bookmarks open at the earlier of them? The ticket has it open
-  where it did before, and so it does. But that's the one which the person it names really left, as
-  page 144 is Edie's in book 24. The words don't say so, and only a player who knows how the page is
-  chosen could tell.
-
 ## Rules that must always hold
 1. Every mark follows from one hidden history, so no page ever contradicts the true answer.
 2. Nobody writes or spills beyond the page where they gave up.
 3. A spill marks only what was already in the book, and a note bends only around an earlier one.
 4. The clues allow exactly one answer: one order of borrowers, and one last page for each.
-5. The right answer is accepted, and a wrong one is met with a page that really contradicts it. That
-   goes for an order alone, too.
+5. The right answer is accepted, and a wrong one is met with a page that really contradicts it,
+   whatever was handed in before. That goes for a full card, and for an order alone. Anyone can check
+   an order's rebuttal from just the pages that it names, and where the bookmarks are. What it says
+   tells no more about who left a bookmark than each borrower's furthest note does.
 6. Every clue that the answer depends on can be seen on the screen, even without color.
 7. Every hint is true, and a step follows from just the pages and marks that it names.
 8. In every book, from any worksheet, hints alone end with it full and true.
-9. Until she asks for a hint or hands anything in, the worksheet gives away nothing that the
+9. Until the player asks for a hint or hands anything in, the worksheet gives away nothing that the
    captions don't.
 10. Handing in the order alone never solves the book, and never changes an entry on the card or a
     mark on the worksheet.
-11. A full card is judged as a whole, whatever she has handed in before.
-12. Anyone can check a rebuttal of an order from just the pages that it names, and where the
-    bookmarks are. It tells no more about who left a bookmark than the furthest notes do.
-13. Once she has answered `q`'s question by staying, one `q` never loses her work.
-14. In a window that's too small, nothing in the game moves on.
+11. One `q` never loses her work. It asks first if an unsolved book has anything on its card, in its
+    notebook or on its worksheet, and asks again once she has stayed. Any other key stays, even with
+    Shift, Ctrl or Alt, and so does a paste or a turn of the wheel. What answers the question does
+    nothing else. Ctrl-Z, Ctrl-L and clicks leave it up, and Ctrl-C quits without asking.
+12. In a window under 80 by 24, nothing in the game moves on. She can quit there, but no key plays
+    the game. The ending's replay waits, as it does behind the rules, and then goes on from where it
+    was.
 
 ## Other rules
 - A book has 240 pages, and nobody finishes it. The same six people borrow every book.
@@ -47,12 +45,7 @@
   card or an order alone, unless the book is already solved.
 - Closing the rules returns her to the screen that she came from, even the ending. Once she leaves
   the ending for the book, she gets back to it only by handing in the true answer again.
-- Nothing is saved. So `q` asks first if an unsolved book has anything on its card, in its notebook
-  or on its worksheet. Any other key stays, even with Shift, Ctrl or Alt, and so does a paste or a
-  turn of the wheel. What answers it does nothing else. Ctrl-Z, Ctrl-L and clicks leave the question
-  up, and Ctrl-C quits without asking.
-- A window under 80 by 24 is too small. She can quit there, but no key plays the game. The ending's
-  replay waits, as it does behind the rules, and then goes on from where it was.
+- Nothing is saved.
 - A book's number is any positive 64-bit integer, and a random one is at most 99,999. At the ending,
   `n` opens the next number.
 - A terminal with only 16 colors gets none. Without color, only a blot's rim is drawn.

@@ -34,6 +34,9 @@ The first screen gives the rules.
 
 On the worksheet, the cursor is in brackets, and the squares that a hint changed are between stars.
 
+A rebuttal that takes two bookmarks opens at the one that the borrower it names really left, so a
+player who knows that can tell more than its words say.
+
 ## What's proved
 The proofs cover what's in a book, how a card is judged, and what a hint does. The words and the
 drawing are only tested. Keys are covered only where a rule below mentions them. So it's only tested
