@@ -8,6 +8,9 @@ import ./voices
 // The rows of a page that are above a rebuttal's banner.
 pub const clear_rows = 19
 
+// The first note on a page is broken into lines of this width.
+pub const note_width = 13
+
 pub fn plain_rows(art: Sheet) -> List<Text> {
   var frame = Frame.new((art.width, art.height))
   art.show(edit frame)
@@ -34,6 +37,6 @@ pub fn check_marks(page: Page, rows: [Text]) {
   if page.stain is some(stain) and stain.source == page.number {
     voice = voices.of(stain.spiller)
     apology = if stain.liquid is :coffee { voice.coffee_apology } else { voice.seawater_apology }
-    expect novel.wrap(apology, 13).all(line => clear.contains(line))
+    expect novel.wrap(apology, note_width).all(line => clear.contains(line))
   }
 }

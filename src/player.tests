@@ -17,6 +17,9 @@ pub const page_down = "\x1b[6~"
 pub const wheel_up = "\x1b[<64;5;5M"
 pub const wheel_down = "\x1b[<65;5;5M"
 
+// A test draws each press as a number, and looks it up in a list of keys.
+pub type Presses = List<u8> where it.size <= 12
+
 pub data Player { state: Game, session: ui.Session }
 
 // She starts with the book open at its first page.
@@ -43,21 +46,23 @@ pub fn screen_after(keys: Str) -> Text {
   player.press(keys)
 }
 
-// The part of a screen's line that has the small card or the caption.
-pub fn beside_page(line: Str) -> Text {
+// Cuts a screen's line by its columns, from `first` up to `limit` or to its end.
+pub fn columns_of(line: Str, first: Int, limit: Int = Int.max_value()) -> Text {
   var text = ""
   for column, char in line.char_list() {
-    if column >= 60 { text.push_char(char) }
+    if first <= column < limit { text.push_char(char) }
   }
 
-  text.trim()
-}
-
-pub fn left_part(line: Str, width: Int) -> Text {
-  var text = ""
-  for char in line.char_list().first_items(width) { text.push_char(char) }
   text
 }
+
+// The printed story has this many columns, to the left of the margin. The whole reason covers them.
+pub const story_width = 34
+
+// The small card and the caption start at this column.
+const side_column = 60
+
+pub fn beside_page(line: Str) -> Text { columns_of(line, side_column).trim() }
 
 // The open page's number and its banner, as the screen shows them.
 pub fn banner_on(shown: Str) -> Text {
@@ -69,7 +74,7 @@ pub fn banner_on(shown: Str) -> Text {
 
 // The words on the slip that lies over the story, at 80 by 24. It's empty if there's no slip.
 pub fn reason_on(shown: Str) -> Text {
-  rows = shown.lines()[2..].map(line => left_part(line, 34))
+  rows = shown.lines()[2..].map(line => columns_of(line, 0, story_width))
   foot = rows.find_where(row => row.contains("r puts this away")) else return ""
   rows[..foot].join(" ").words().list().join(" ")
 }

@@ -4,14 +4,15 @@ import ./invent { BookNumber }
 import ./keepsake { Keepsake }
 import ./legibility { check_marks, clear_rows }
 import ./objection { Objection }
-import ./player { Player, beside_page, down, keys_for, left_part, reason_on, up }
+import ./player { Player, beside_page, columns_of, down, keys_for, reason_on, story_width, up }
 import ./rebuttal
 import ./refutation { Reason }
 import ./samples { all_clues, answer_of, ranking }
 import ./shortlist { FurthestNote, Shortlist }
 import ./step { InCoffee }
 
-fn swapped(ranking: Ranking, first: Int, second: Int) -> Ranking {
+// `first` and `second` are positions in the list of readers.
+fn trade_places(ranking: Ranking, first: Int, second: Int) -> Ranking {
   var places = ranking.places
   places.swap(first, second)
   Ranking { places }
@@ -22,8 +23,8 @@ fn near_misses(truth: Answer) -> List<Answer> {
   var found = List<Answer>()
   for first in 0..6 {
     for second in 0..first {
-      found.push(Answer { ..truth, turns: swapped(truth.turns, first, second) })
-      found.push(Answer { ..truth, stops: swapped(truth.stops, first, second) })
+      found.push(Answer { ..truth, turns: trade_places(truth.turns, first, second) })
+      found.push(Answer { ..truth, stops: trade_places(truth.stops, first, second) })
     }
   }
 
@@ -36,7 +37,7 @@ fn check_rebuttal(edit she: Player, guess: Answer, rows: Int) -> Page {
   shown = she.state.rebuttal else panic("the guess is wrong")
   page = she.state.volume.puzzle.book.page(shown.page)
   top = 1 + (rows - 2 - page_art.height) / 2
-  on_page = lines[top..top + page_art.height].map(line => left_part(line, page_art.width))
+  on_page = lines[top..top + page_art.height].map(line => columns_of(line, 0, page_art.width))
   check_marks(page, on_page[..clear_rows])
 
   banner_top = on_page.find_where(line => line.contains("NOT SO.")) else panic("it has a banner")
@@ -62,12 +63,12 @@ test "any book's rebuttal leaves its marks in view" (number: BookNumber, choice:
   _ = check_rebuttal(edit she, guesses[choice % guesses.size], 24)
 }
 
-type Rows = Int where 24 <= it <= 100
+type TallRows = Int where 24 <= it <= 100
 type ScrollSteps = Int where -30 <= it <= 30
 
 // Her twin has the same card and looks at the same place, but hasn't handed it in.
 test "in any window, however it's scrolled, a rebuttal covers only the foot of its own page" (
-  rows: Rows,
+  rows: TallRows,
   steps: ScrollSteps,
   choice: u8,
 ) {
@@ -97,6 +98,12 @@ test "in a tall window, the banner is on the page that it speaks of, and not on 
   expect above.contains("—Cleo") and below?.contains("· 45 ·") == true
 }
 
+fn check_banner_is_low(shown: Rebuttal) {
+  var art = Sheet.new(page_art.width, page_art.height)
+  add_banner(edit art, shown)
+  expect legibility.plain_rows(art).first_items(clear_rows).all(row => row.is_blank())
+}
+
 test "no rebuttal's banner reaches the rows that hold the marks" {
   (reader, spiller) = (each(Reader.all), each(Reader.all))
   stain = Stain { liquid: each(Liquid.all), source: 239, reach: 1, spiller }
@@ -110,15 +117,14 @@ test "no rebuttal's banner reaches the rows that hold the marks" {
   for reason in reasons {
     for order in ["abcdef", "fedcba"] {
       guess = answer_of(order, order)
-      var art = Sheet.new(page_art.width, page_art.height)
       text = rebuttal.explain(reason, guess, [234, 235, 236, 237, 238, 239])
-      add_banner(edit art, Rebuttal { page: 238, text })
+      check_banner_is_low(Rebuttal { page: 238, text })
+
+      // A bookmark has other words when it's against an order alone.
       if reason is :bookmark(_, _, _) {
         alone = rebuttal.summarize(:by_itself(reason), guess.turns)
-        add_banner(edit art, Rebuttal { page: 238, text: alone })
+        check_banner_is_low(Rebuttal { page: 238, text: alone })
       }
-
-      expect legibility.plain_rows(art).first_items(clear_rows).all(row => row.is_blank())
     }
   }
 }
@@ -134,18 +140,16 @@ test "on any page, the whole reason covers no note, bookmark, caption or banner"
     (opened, closed) = (she.press("r"), she.press("r"))
     expect reason_on(opened) == whole
     for row, line in opened.lines() {
-      covered = if 1 < row <= clear_rows { 34 } else { 0 }
-      expect right_part(line, covered) == right_part(closed.lines()[row], covered)
+      covered = if 1 < row <= clear_rows { story_width } else { 0 }
+      expect columns_of(line, covered) == columns_of(closed.lines()[row], covered)
     }
 
     check_marks(
       page,
-      opened.lines()[1..=page_art.height].map(line => left_part(line, page_art.width)),
+      opened.lines()[1..=page_art.height].map(line => columns_of(line, 0, page_art.width)),
     )
   }
 }
-
-fn right_part(line: Str, from: Int) -> Text { line[left_part(line, from).size..] }
 
 // Every page has three digits, and every name but Ada's and Dev's has four letters.
 test "the longest reasons and their banners fit their room" {
@@ -175,15 +179,11 @@ test "the longest reasons and their banners fit their room" {
   turns = ranking(each("abcdef", "fedcba"))
   for reason in reasons {
     whole = rebuttal.whole_reason(reason, turns) else panic("it rests on the notes")
-    var banner = Sheet.new(page_art.width, page_art.height), slip = copy banner
-    add_banner(edit banner, Rebuttal {
-      page: 238,
-      text: rebuttal.summarize(reason, turns),
-      whole_reason: whole,
-    })
+    text = rebuttal.summarize(reason, turns)
+    check_banner_is_low(Rebuttal { page: 238, text, whole_reason: whole })
 
+    var slip = Sheet.new(page_art.width, page_art.height)
     add_reason(edit slip, whole)
-    expect legibility.plain_rows(banner).first_items(clear_rows).all(row => row.is_blank())
     expect legibility.plain_rows(slip)[clear_rows..].all(row => row.is_blank())
   }
 }

@@ -125,13 +125,17 @@ fn pages_in(words: Str) -> List<Int> {
 
 const digits = ascii_set("0123456789")
 
+// A hint has this much room under the worksheet, above the line that says what Enter opens.
+const hint_width = 78
+const hint_rows = 5
+
 fn check_hints(borrowed: Volume, take marked: Worksheet) {
   tutor = Tutor { captions: List.filled_by(240, at => describe(borrowed, at + 1) else unmarked) }
   loop {
     due = tutor.due(marked)
     given = hint.give(borrowed.puzzle, edit marked)
     words = explanation.of(given, borrowed.puzzle.book.bookmarks)
-    expect wrap(words, 78).size <= 5
+    expect wrap(words, hint_width).size <= hint_rows
     expect words.contains("fill in the card") == (due is none)
     Due { kind, pages } = due else return
     expect kind_of(words) == kind and given.page() == pages.first()

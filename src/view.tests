@@ -2,7 +2,8 @@ import ./answer { Answer }
 import ./captions
 import ./edge_art
 import ./player {
-  Player, down, end, home, keys_for, left, page_down, right, screen_after, up, wheel_down, wheel_up,
+  Player, Presses, down, end, home, keys_for, left, page_down, right, screen_after, up, wheel_down,
+  wheel_up,
 }
 
 test "the arrows turn the pages, as far as the covers" {
@@ -228,7 +229,6 @@ test "no keys break the screen" (choices: List<u8>) {
   }
 }
 
-type Presses = List<u8> where it.size <= 8
 type Columns = Int where 10 <= it <= 100
 type Rows = Int where 1 <= it <= 30
 

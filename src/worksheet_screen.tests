@@ -1,5 +1,5 @@
 import ./player {
-  Player, down, empty_grids, escape, grids, keys_for, left, right, screen_after, up,
+  Player, Presses, down, empty_grids, escape, grids, keys_for, left, right, screen_after, up,
 }
 
 test "w opens the worksheet from the book, the edge or the card, and w or Esc goes back there" {
@@ -76,8 +76,6 @@ test "each screen that opens the worksheet names its key" {
 }
 
 const marking_keys = [up, down, left, right, right.repeat(6), "o", "x", " ", "\r", "ww", "q\r"]
-
-type Presses = List<u8> where it.size <= 12
 
 // Leaves out the caption and the page numbers, which differ from book to book.
 fn without_the_book(shown: Str) -> Text {
