@@ -29,6 +29,13 @@ pub fn Player.new(book: Int = 1, size: (Int, Int) = (80, 24)) -> Player {
   she
 }
 
+// She starts on book 7's card.
+pub fn at_card() -> Player {
+  var she = Player.new(7)
+  _ = she.press("\t")
+  she
+}
+
 pub fn Player.frame(edit self) -> Frame {
   @session.render((edit provider) => with ui.View = edit provider {
     view.show(edit @state, :no_color)

@@ -4,12 +4,24 @@ import ./invent { BookNumber }
 import ./keepsake { Keepsake }
 import ./legibility { check_marks, clear_rows }
 import ./objection { Objection }
-import ./player { Player, beside_page, columns_of, down, keys_for, reason_on, story_width, up }
+import ./player {
+  Player, beside_page, columns_of, down, keys_for, reason_on, right, screen_after, story_width, up,
+}
 import ./rebuttal
 import ./refutation { Reason }
 import ./samples { all_clues, answer_of, ranking }
 import ./shortlist { FurthestNote, Shortlist }
 import ./step { InCoffee }
+
+test "the page in view is described beside it" {
+  expect screen_after(right.repeat(3)).contains("Dev wrote a note.")
+}
+
+test "a tall window shows the pages on either side" {
+  var tall = Player.new(size: (120, 70))
+  shown = tall.press(right)
+  expect ["· 1 ·", "· 2 ·", "· 3 ·"].all(folio => shown.contains(folio))
+}
 
 // `first` and `second` are positions in the list of readers.
 fn trade_places(ranking: Ranking, first: Int, second: Int) -> Ranking {
