@@ -1,4 +1,4 @@
-import ./player { Player, down, right, screen_after }
+import ./player { Player, down, escape, pointer_on, right, screen_after }
 
 test "the edge shows every bookmark, and every stain where it landed" {
   var she = Player.new(each(1..=5))
@@ -17,4 +17,10 @@ test "the edge shows every bookmark, and every stain where it landed" {
 
 test "zooming in opens the book where the pointer was" {
   expect screen_after("z" + right + right + down + "z") == screen_after(right.repeat(7))
+}
+
+test "Enter and Esc open the book at the pointer too" {
+  var she = Player.new(7)
+  expect pointer_on(she.press("z" + right.repeat(3))) == "10"
+  expect she.press(each("\r", escape)).contains("PAGE 10 OF")
 }

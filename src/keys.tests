@@ -1,7 +1,8 @@
 import extra/tui
 import ./any_play { any_keys, at_work }
 import ./player {
-  Player, Presses, down, end, home, left, page_down, right, screen_after, up, wheel_down, wheel_up,
+  Player, Presses, down, end, home, left, page_down, page_up, right, screen_after, up, wheel_down,
+  wheel_up,
 }
 
 test "the arrows turn the pages, as far as the covers" {
@@ -27,6 +28,17 @@ test "n and p visit every page that has a note or a bookmark" {
   }
 
   expect she.press("np").contains("· {marked[marked.size - 2].number} ·")
+}
+
+test "n and p do nothing if there's no mark that way" {
+  var she = Player.new(7)
+  last = she.press(end)
+  expect last.contains("PAGE 240 OF") and she.press("n") == last
+  expect she.press(page_up).contains("PAGE 230 OF")
+  last_mark = she.press("p")
+  expect last_mark.contains("PAGE 201 OF") and she.press("n") == last_mark
+  first_mark = she.press(home + "n")
+  expect first_mark.contains("PAGE 2 OF") and she.press("p") == first_mark
 }
 
 test "h does nothing in the book, at the edge or on the card" {

@@ -13,6 +13,9 @@ pub const left = "\x1b[D"
 pub const home = "\x1b[H"
 pub const end = "\x1b[F"
 pub const escape = "\x1b"
+pub const backspace = "\x7f"
+pub const delete = "\x1b[3~"
+pub const page_up = "\x1b[5~"
 pub const page_down = "\x1b[6~"
 pub const wheel_up = "\x1b[<64;5;5M"
 pub const wheel_down = "\x1b[<65;5;5M"
@@ -84,6 +87,12 @@ pub fn reason_on(shown: Str) -> Text {
   rows = shown.lines()[2..].map(line => columns_of(line, 0, story_width))
   foot = rows.find_where(row => row.contains("r puts this away")) else return ""
   rows[..foot].join(" ").words().list().join(" ")
+}
+
+// The label under the edge's pointer.
+pub fn pointer_on(shown: Str) -> Text {
+  below = shown.cut_text("▲").1 else panic("the book is closed")
+  below.lines()[1].trim()
 }
 
 // The keys that fill in the card from its top row, and hand it in.

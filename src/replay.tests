@@ -19,6 +19,17 @@ test "the ending plays the summer back, a loan at a time" {
   expect shown.contains("Nobody ever found out")
 }
 
+test "a loan says when it was, whose it was, and what they left" {
+  var she = Player.new(7)
+  _ = she.press("\tedfabc463512\r")
+  for _ in 0..6 { _ = she.wait(1200ms) }
+  loans =
+    she.press("").lines().filter(line => line.contains("gave up")).map(line => copy line.trim())
+  expect loans.size == 6
+  expect loans[0] == "Early June   Edie spilled seawater, gave up on p. 148, left a postcard."
+  expect loans[5] == "Late August  Cleo spilled coffee, gave up on p. 67, left a receipt."
+}
+
 fn loans_on(shown: Str) -> Int { shown.count("gave up on p.") }
 
 test "the replay waits in a window that's too small, and then goes on from where it was" {

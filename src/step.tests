@@ -1,3 +1,4 @@
+import ./invent
 import ./samples { sample_puzzle }
 
 // Takes steps from an empty worksheet, until there are none.
@@ -17,6 +18,13 @@ test "notes come first, then the furthest notes, and coffee only when marks won'
   expect taken[0] == :bend(5, :ada, :cleo) and taken[5] == :furthest_note(50, :ada)
   expect taken[10].page() is none
   expect taken.first_where(step => step.page() == 30) is some(:places_owner(:bram, _))
+}
+
+test "two furthest notes on one page come in the order that they were written" {
+  (number, page, writers) = each((311, 143, [Reader.dev, :cleo]), (508, 124, [:edie, :fitz]))
+  taken = steps_through(invent.new_puzzle(number).book).filter(step => step.page() == page)
+  expect taken.filter(step => step is not :bend(_, _, _))
+    == writers.map(writer => Step.furthest_note(page, writer))
 }
 
 test "a step fills only the squares that are empty" {

@@ -1,5 +1,5 @@
 // Opens an order's whole reason with r. Book 7's true order is Edie, Dev, Fitz, Ada, Bram and Cleo.
-import ./player { Player, at_card, banner_on, left, reason_on, right }
+import ./player { Player, at_card, banner_on, escape, left, reason_on, right }
 
 // Hands in an order from a fresh start, and returns the page that opens and its whole reason.
 fn reason_against(number: Int, initials: Str) -> (Int, Text) {
@@ -41,6 +41,15 @@ test "where it takes a second bookmark, she's told of both" {
     )
 }
 
+test "two bookmarks are named in the book's order, whichever of them opens" {
+  var she = Player.new(93)
+  expect banner_on(she.press("\tdfeabc\r"))
+    == "75: The notes give Ada the bookmark on page 35 or 75, but in your order Ada can have left neither. Press r for the whole reason."
+
+  (page, words) = reason_against(61, "abdfce")
+  expect page == 37 and words.starts_with("The bookmarks on pages 37 and 61 are")
+}
+
 test "a page that's enough by itself goes ahead of a bookmark whose owner the notes settle" {
   var she = at_card()
   shown = she.press("efadbc\r")
@@ -67,4 +76,23 @@ test "the whole reason lasts as long as its banner, and the next one starts put 
     each(("", false), ("abcdef", false), ("efdabc463512", false), ("fedabc", true))
   shown = she.press("\t{typed}\r" + if typed.is_empty() { "\t" } else { "" })
   expect reason_on(shown) == "" and (she.press("r") != shown) == has_reason
+}
+
+test "r works only in the open book, and the reason outlasts a hint but not the solving" {
+  var she = at_card()
+  words = reason_on(she.press("efdabc\rr"))
+  expect words.starts_with("The bookmark on page 114 is Fitz's")
+
+  // These go to the edge, the card and the worksheet.
+  for key in ["z", "\t", "w"] {
+    there = she.press(key)
+    before = copy she.state
+    expect she.press("r") == there and she.state == before
+  }
+
+  at_clue = she.press("h\r")
+  expect banner_on(at_clue) == "10: " and reason_on(at_clue) == words
+  expect she.press("\tedfabc463512\r").contains("Solved in 2 tries, with 1 hint.")
+  back = she.press(escape)
+  expect banner_on(back) == "10: " and reason_on(back) == ""
 }
