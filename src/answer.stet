@@ -27,6 +27,10 @@ pub fn are_distinct(places: [Place; reader_count]) -> Bool {
 
 pub fn Ranking.place_of(self, reader: Reader) -> Place { @places[Int(reader)] }
 
+pub fn Ranking.is_before(self, first: Reader, second: Reader) -> Bool {
+  @place_of(first) < @place_of(second)
+}
+
 pub fn Ranking.reader_at(self, place: Place) -> Reader {
   claim never panics
   claim @place_of(result) == place
@@ -51,7 +55,7 @@ pub spec fn swapped(ranking: Ranking, one: Reader, other: Reader) -> Ranking {
 pub data Answer { turns: Ranking, stops: Ranking }
 
 pub fn Answer.is_before(self, first: Reader, second: Reader) -> Bool {
-  @turns.place_of(first) < @turns.place_of(second)
+  @turns.is_before(first, second)
 }
 
 pub fn all_rankings() -> List<Ranking> {

@@ -1,6 +1,7 @@
 // What the player is told about a page. Unlike the page itself, it doesn't say whose stain it has.
 import ./answer { Place, Reader }
 import ./book { Bookmark, Liquid, Note, Page, PageNumber, Stain }
+import ./in_coffee { InCoffee }
 
 // Which way she has to turn, to reach the page where a spill landed.
 pub type Direction = back | onward
@@ -16,14 +17,11 @@ pub type Clue =
   | bookmark_in_coffee(Bookmark, Direction)
 
 pub fn on(page: Page) -> Clue {
-  if page.bookmark is some(bookmark) {
-    if page.stain is some(stain) and stain.liquid is :coffee {
-      return :bookmark_in_coffee(bookmark, toward_source(stain, page.number))
-    }
-
-    return :bookmark(bookmark.place)
+  if InCoffee.on(page) is some(found) {
+    return :bookmark_in_coffee(found.bookmark, toward_source(found.stain, page.number))
   }
 
+  if page.bookmark is some(bookmark) { return :bookmark(bookmark.place) }
   match (page.notes[..], page.stain) {
     ([], none) => :only_story
     ([], some(stain)) => :stain(stain.liquid, toward_source(stain, page.number))

@@ -3,7 +3,8 @@ import ./answer { Place, Reader }
 import ./book { BookmarkPages, Stain }
 import ./captions { condition_of, condition_of_bookmark }
 import ./hint { Hint }
-import ./step { InCoffee, Step }
+import ./in_coffee { InCoffee }
+import ./step { Step }
 import ./worksheet { Mark }
 
 pub fn of(given: Hint, bookmarks: BookmarkPages) -> Text {
@@ -32,13 +33,13 @@ fn on_the_page(taken: Step, fills: [Mark], bookmarks: BookmarkPages) -> Text? {
       passed = places_in(fills).map(place => "bookmark {place + 1} on page {bookmarks[place]}")
       "{writer.title} wrote on page {page}, beyond {listed(passed, "and")}"
     }
-    :own_coffee(found) | :rules_out(_, found) | :places_owner(_, found) => in_coffee(found)
+    :own_coffee(found) | :rules_out(_, found) | :places_owner(_, found) => name_and_look(found)
     :chain(_, _, _) | :one_owner(_, _) | :one_bookmark(_, _) => none
     :only_owner_left(_, _) | :only_bookmark_left(_, _) => none
   }
 }
 
-fn in_coffee(found: InCoffee) -> Text {
+fn name_and_look(found: InCoffee) -> Text {
   name = "Bookmark {found.bookmark.place + 1} on page {found.page}"
   "{name} is {condition_of_bookmark(found.bookmark)} {spill(found.stain)}"
 }

@@ -1,12 +1,13 @@
 // Finds what a page has against an answer. This module sees the book, and never the history.
 import ./answer { Answer, Ranking, Reader }
-import ./book { Bookmark, BookmarkPages, Note, Page, Stain }
+import ./book { BookmarkPages, Note, Page, Stain }
+import ./in_coffee { InCoffee }
 
 pub type Objection =
   | wrote_beyond(writer: Reader)
   | bends(later: Reader, earlier: Reader)
   | ink(Note, Stain)
-  | bookmark(owner: Reader, Bookmark, Stain)
+  | bookmark(owner: Reader, InCoffee)
 
 // The page has the marks that the objection names, and the answer says the opposite of them.
 pub spec fn is_fair(
@@ -30,12 +31,13 @@ pub spec fn is_fair(
         and page.stain == stain
         and note.is_soaked != answer.is_before(note.writer, stain.spiller)
     }
-    :bookmark(owner, bookmark, stain) => {
-      page.bookmark == bookmark
-        and page.stain == stain
-        and stain.liquid is :coffee
-        and answer.stops.place_of(owner) == bookmark.place
-        and bookmark.is_stained != answer.is_before(owner, stain.spiller)
+    :bookmark(owner, found) => {
+      found.page == page.number
+        and page.bookmark == found.bookmark
+        and page.stain == found.stain
+        and found.stain.liquid is :coffee
+        and answer.stops.place_of(owner) == found.bookmark.place
+        and found.bookmark.is_stained != answer.is_before(owner, found.stain.spiller)
     }
   }
 }
@@ -54,12 +56,12 @@ pub fn to_turns(page: Page, turns: Ranking) -> Objection? {
   for i in 1..page.notes.size {
     earlier = page.notes[i - 1].writer
     later = page.notes[i].writer
-    if turns.place_of(later) < turns.place_of(earlier) { return :bends(later, earlier) }
+    if turns.is_before(later, earlier) { return :bends(later, earlier) }
   }
 
   stain = try page.stain
   note = try page.notes.first_where(each_note => {
-    each_note.is_soaked != (turns.place_of(each_note.writer) < turns.place_of(stain.spiller))
+    each_note.is_soaked != turns.is_before(each_note.writer, stain.spiller)
   })
 
   :ink(note, stain)
@@ -81,10 +83,8 @@ pub fn to_stops(page: Page, stops: Ranking, bookmarks: BookmarkPages) -> Objecti
 }
 
 fn to_owner(page: Page, answer: Answer) -> Objection? {
-  stain = try page.stain
-  bookmark = try page.bookmark
-  if stain.liquid is :seawater { return none }
-  owner = answer.stops.reader_at(bookmark.place)
-  if bookmark.is_stained == answer.is_before(owner, stain.spiller) { return none }
-  :bookmark(owner, bookmark, stain)
+  found = try InCoffee.on(page)
+  owner = answer.stops.reader_at(found.bookmark.place)
+  if found.can_be_left_by(owner, answer.turns) { return none }
+  :bookmark(owner, found)
 }

@@ -19,7 +19,7 @@ test "blurred ink came before the splash, and sharp ink after it" {
 }
 
 test "a stained bookmark was left before the coffee" {
-  expect objection_on(30, "cafebd", true_stops) is some(:bookmark(:bram, _, _))
+  expect objection_on(30, "cafebd", true_stops) is some(:bookmark(:bram, _))
 }
 
 test "a note shows that its writer got that far" {

@@ -1,5 +1,6 @@
 import ./answer { Answer, Ranking, Reader }
 import ./book { Bookmark, Liquid, Note, Page, Stain }
+import ./in_coffee { InCoffee }
 import ./invent { BookNumber }
 import ./keepsake { Keepsake }
 import ./legibility { check_marks, clear_rows }
@@ -11,7 +12,6 @@ import ./rebuttal
 import ./refutation { Reason }
 import ./samples { all_clues, answer_of, ranking }
 import ./shortlist { FurthestNote, Shortlist }
-import ./step { InCoffee }
 
 test "the page in view is described beside it" {
   expect screen_after(right.repeat(3)).contains("Dev wrote a note.")
@@ -120,11 +120,12 @@ test "no rebuttal's banner reaches the rows that hold the marks" {
   (reader, spiller) = (each(Reader.all), each(Reader.all))
   stain = Stain { liquid: each(Liquid.all), source: 239, reach: 1, spiller }
   is_marked = each(true, false)
+  found = InCoffee { page: 238, bookmark: Bookmark { place: 0, is_stained: is_marked }, stain }
   reasons: List<Objection> = [
     :wrote_beyond(reader),
     :bends(reader, spiller),
     :ink(Note { writer: reader, is_soaked: is_marked }, stain),
-    :bookmark(reader, Bookmark { place: 0, is_stained: is_marked }, stain),
+    :bookmark(reader, found),
   ]
   for reason in reasons {
     for order in ["abcdef", "fedcba"] {
@@ -133,7 +134,7 @@ test "no rebuttal's banner reaches the rows that hold the marks" {
       check_banner_is_low(Rebuttal { page: 238, text })
 
       // A bookmark has other words when it's against an order alone.
-      if reason is :bookmark(_, _, _) {
+      if reason is :bookmark(_, _) {
         alone = rebuttal.summarize(:by_itself(reason), guess.turns)
         check_banner_is_low(Rebuttal { page: 238, text: alone })
       }

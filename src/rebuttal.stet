@@ -3,10 +3,10 @@ import ./answer { Answer, Ranking, Reader }
 import ./book { BookmarkPages, Stain }
 import ./captions { condition_of, condition_of_bookmark }
 import ./explanation { listed }
+import ./in_coffee { InCoffee }
 import ./objection { Objection }
 import ./refutation { Reason }
 import ./shortlist { FurthestNote, Shortlist }
-import ./step { InCoffee }
 
 const number_words = ["two", "three", "four", "five"]
 
@@ -17,12 +17,12 @@ pub fn explain(reason: Objection, guess: Answer, bookmarks: BookmarkPages) -> Te
       "You had {writer.title} giving up on page {stop}, but {writer.title} wrote on this one."
     }
     :bends(_, _) | :ink(_, _) => explain_order(reason, guess.turns)
-    :bookmark(owner, bookmark, stain) => {
-      fact = "it's {condition_of_bookmark(bookmark)} {spill(stain)}"
-      if owner == stain.spiller {
+    :bookmark(owner, found) => {
+      (spiller, fact) = (found.stain.spiller, "it's {look_of(found)}")
+      if owner == spiller {
         "You gave this bookmark to {owner.title}, but {fact}, and a bookmark goes in last."
       } else {
-        placing = relative_to(guess.turns, owner, stain.spiller)
+        placing = relative_to(guess.turns, owner, spiller)
         "You gave this bookmark to {owner.title} and put {owner.title} {placing}, but {fact}."
       }
     }
@@ -134,10 +134,10 @@ fn explain_order(reason: Objection, turns: Ranking) -> Text {
       fact = "{note.writer.title}'s note is {condition_of(note, stain.liquid)} {spill(stain)}"
       "You put {note.writer.title} {relative_to(turns, note.writer, stain.spiller)}, but {fact}."
     }
-    :bookmark(owner, bookmark, stain) => {
-      fact = "it's {condition_of_bookmark(bookmark)} {spill(stain)}"
-      placing = side_of(turns, stain.spiller, owner)
-      "You put {stain.spiller.title} {placing} whoever left this bookmark, but {fact}."
+    :bookmark(owner, found) => {
+      (spiller, fact) = (found.stain.spiller, "it's {look_of(found)}")
+      placing = side_of(turns, spiller, owner)
+      "You put {spiller.title} {placing} whoever left this bookmark, but {fact}."
     }
   }
 }
@@ -147,7 +147,7 @@ fn relative_to(turns: Ranking, reader: Reader, other: Reader) -> Text {
 }
 
 fn side_of(turns: Ranking, reader: Reader, other: Reader) -> Str {
-  if turns.place_of(reader) < turns.place_of(other) { "before" } else { "after" }
+  if turns.is_before(reader, other) { "before" } else { "after" }
 }
 
 fn spill(stain: Stain) -> Text {

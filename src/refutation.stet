@@ -4,11 +4,11 @@ part proofs/refutation
 
 import ./answer { Answer, Place, Ranking, Reader }
 import ./book { Book, PageNumber, allows_order, allows_order_and_notes, explains, notes_allow }
+import ./in_coffee { InCoffee }
 import ./layout
 import ./objection { Objection }
 import ./puzzle { Puzzle }
 import ./shortlist { Shortlist }
-import ./step { InCoffee }
 import ./trail
 
 pub type Reason =
@@ -45,7 +45,7 @@ pub fn from_one_bookmark(returned: Book, turns: Ranking, number: PageNumber) -> 
 
   found = try InCoffee.on(returned.page(number))
   listed = shortlist.of(returned, found.bookmark.place)
-  if not listed.readers.all(reader => rules_out(found, reader, turns)) { return none }
+  if listed.readers.any(reader => found.can_be_left_by(reader, turns)) { return none }
   :one_bookmark(listed, found)
 }
 
@@ -59,12 +59,8 @@ pub fn from_two_bookmarks(returned: Book, turns: Ranking, number: PageNumber) ->
   first = try InCoffee.on(returned.page(returned.bookmarks[listed.first]))
   last = try InCoffee.on(returned.page(returned.bookmarks[listed.last]))
   reader = try listed.readers.first_where(owner => {
-    rules_out(first, owner, turns) and rules_out(last, owner, turns)
+    not first.can_be_left_by(owner, turns) and not last.can_be_left_by(owner, turns)
   })
 
   :two_bookmarks(listed, reader, first, last)
-}
-
-fn rules_out(found: InCoffee, owner: Reader, turns: Ranking) -> Bool {
-  found.bookmark.is_stained != (turns.place_of(owner) < turns.place_of(found.stain.spiller))
 }

@@ -1,17 +1,9 @@
 // The steps of reasoning that a hint can take. This module sees the book, and never its answer.
 import ./answer { Answer, Place, Reader, all_places }
-import ./book { Book, Bookmark, BookmarkPages, Note, Page, PageNumber, Stain, explains }
+import ./book { Book, BookmarkPages, Note, Page, PageNumber, Stain, explains }
+import ./in_coffee { InCoffee }
 import ./layout
 import ./worksheet { Mark, Worksheet }
-
-// A bookmark that's in coffee, whether it's stained or clean.
-pub data InCoffee { page: PageNumber, bookmark: Bookmark, stain: Stain }
-
-pub fn InCoffee.on(page: Page) -> InCoffee? {
-  (some(bookmark), some(stain)) = (page.bookmark, page.stain) else return none
-  if stain.liquid is :seawater { return none }
-  InCoffee { page: page.number, bookmark, stain }
-}
 
 pub type Step =
   | bend(page: PageNumber, later: Reader, earlier: Reader)
@@ -125,11 +117,6 @@ pub spec fn Step.is_shown_by(self, returned: Book) -> Bool {
     :rules_out(_, found) | :places_owner(_, found) => found.is_shown_by(returned)
     else => true
   }
-}
-
-pub spec fn InCoffee.is_shown_by(self, returned: Book) -> Bool {
-  page = returned.page(@page)
-  page.bookmark == @bookmark and page.stain == @stain and @stain.liquid is :coffee
 }
 
 // The answer agrees with its page and its premises, whatever the rest of the book says.

@@ -5,9 +5,10 @@
 // some bookmark in coffee has to contradict it, and one of those bookmarks then gives a step.
 import ./answer { Answer, Place, Reader, reader_count, swapped }
 import ./book { Book, Page, PageNumber, explains, page_count }
+import ./in_coffee { InCoffee }
 import ./layout
 import ./puzzle { Puzzle }
-import ./step { InCoffee, Step }
+import ./step { Step }
 import ./worksheet { Mark, Square, Worksheet }
 
 // The notes leave open just the order of two neighbors, and the owners of two bookmarks.

@@ -217,7 +217,7 @@ proof fn both_are_open(made: Puzzle, guess: Answer, number: PageNumber, other: P
     and there.bookmark.place != here.bookmark.place
   has_the_other(guess.stops, owner, listed.first, here.bookmark.place, there.bookmark.place)
   prove listed.readers.any(
-    reader => rules_out(here, reader, turns) and rules_out(there, reader, turns)
+    reader => not here.can_be_left_by(reader, turns) and not there.can_be_left_by(reader, turns)
   )
 }
 
