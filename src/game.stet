@@ -2,10 +2,11 @@
 import ./answer { Answer, Place, Ranking, Reader, reader_count }
 import ./book { PageNumber, page_count }
 import ./card { Card }
+import ./card_verdict
 import ./hint { Hint }
 import ./invent { BookNumber }
 import ./notebook { Notebook }
-import ./objection { Objection }
+import ./objection { CardObjection }
 import ./page_art
 import ./rebuttal
 import ./refutation { Refutation }
@@ -194,16 +195,16 @@ pub fn Game.hand_in(edit self) {
   claim every guess: Answer {
     if @card.says(guess) and guess != @volume.puzzle.truth {
       returned = @volume.puzzle.book
-      @rebuttal is some(shown) and shown.page == @page_number() and any reason: Objection {
-        objection.is_fair(reason, returned.page(shown.page), guess, returned.bookmarks)
-          and shown.text == rebuttal.explain(reason, guess, returned.bookmarks)
+      @rebuttal is some(shown) and shown.page == @page_number() and any reason: CardObjection {
+        reason.is_fair(returned.page(shown.page), guess, returned.bookmarks)
+          and shown.text == rebuttal.against_card(reason, guess, returned.bookmarks)
       }
     }
   }
 
   if not @is_solved { @attempts += 1 }
   guess = @card.answer() else return @hand_in_order()
-  found = @volume.puzzle.contradict(guess) else {
+  found = card_verdict.judge(@volume.puzzle, guess) else {
     @is_solved = true
     @rebuttal = none
     @loans_replayed = 0
@@ -211,7 +212,7 @@ pub fn Game.hand_in(edit self) {
     return
   }
 
-  text = rebuttal.explain(found.reason, guess, @volume.puzzle.book.bookmarks)
+  text = rebuttal.against_card(found.reason, guess, @volume.puzzle.book.bookmarks)
   @rebut(Rebuttal { page: found.page, text })
 }
 

@@ -42,7 +42,7 @@ fn check_bookmarks_are_needed(made: Puzzle) {
 }
 
 fn allows(returned: Book, guess: Answer) -> Bool {
-  returned.pages.all(page => objection.to_answer(page, guess, returned.bookmarks) is none)
+  returned.pages.all(page => objection.to_card(page, guess, returned.bookmarks) is none)
 }
 
 test "no page has a note that's beyond its writer's bookmark" {

@@ -3,20 +3,20 @@ import ./answer { Answer, Ranking, Reader }
 import ./book { BookmarkPages, Note, Page, Stain }
 import ./in_coffee { InCoffee }
 
-pub type Objection =
+pub type CardObjection =
   | wrote_beyond(writer: Reader)
   | bends(later: Reader, earlier: Reader)
   | ink(Note, Stain)
   | bookmark(owner: Reader, InCoffee)
 
 // The page has the marks that the objection names, and the answer says the opposite of them.
-pub spec fn is_fair(
-  reason: Objection,
+pub spec fn CardObjection.is_fair(
+  self,
   page: Page,
   answer: Answer,
   bookmarks: BookmarkPages,
 ) -> Bool {
-  match reason {
+  match self {
     :wrote_beyond(writer) => {
       page.notes.any(note => note.writer == writer)
         and bookmarks[answer.stops.place_of(writer)] < page.number
@@ -42,9 +42,9 @@ pub spec fn is_fair(
   }
 }
 
-pub fn to_answer(page: Page, answer: Answer, bookmarks: BookmarkPages) -> Objection? {
+pub fn to_card(page: Page, answer: Answer, bookmarks: BookmarkPages) -> CardObjection? {
   claim (result is none) == book.explains(answer, page, bookmarks)
-  claim if result is some(reason) { is_fair(reason, page, answer, bookmarks) }
+  claim if result is some(reason) { reason.is_fair(page, answer, bookmarks) }
 
   to_turns(page, answer.turns)
     else to_stops(page, answer.stops, bookmarks)
@@ -52,7 +52,7 @@ pub fn to_answer(page: Page, answer: Answer, bookmarks: BookmarkPages) -> Object
 }
 
 // The order and the stops can each be objected to alone, which lets a search rule most out early.
-pub fn to_turns(page: Page, turns: Ranking) -> Objection? {
+pub fn to_turns(page: Page, turns: Ranking) -> CardObjection? {
   for i in 1..page.notes.size {
     earlier = page.notes[i - 1].writer
     later = page.notes[i].writer
@@ -77,12 +77,12 @@ pub fn rules_out_order(page: Page, turns: Ranking) -> Bool {
     and turns.place_of(stain.spiller) == 0
 }
 
-pub fn to_stops(page: Page, stops: Ranking, bookmarks: BookmarkPages) -> Objection? {
+pub fn to_stops(page: Page, stops: Ranking, bookmarks: BookmarkPages) -> CardObjection? {
   beyond = try page.notes.first_where(note => bookmarks[stops.place_of(note.writer)] < page.number)
   :wrote_beyond(beyond.writer)
 }
 
-fn to_owner(page: Page, answer: Answer) -> Objection? {
+fn to_owner(page: Page, answer: Answer) -> CardObjection? {
   found = try InCoffee.on(page)
   owner = answer.stops.reader_at(found.bookmark.place)
   if found.can_be_left_by(owner, answer.turns) { return none }

@@ -1,8 +1,8 @@
 import ./samples { answer_of, sample_history, true_stops, true_turns }
 
-fn objection_on(number: Int, turns: Str, stops: Str) -> Objection? {
+fn objection_on(number: Int, turns: Str, stops: Str) -> CardObjection? {
   returned = sample_history().book()
-  to_answer(returned.page(number), answer_of(turns, stops), returned.bookmarks)
+  to_card(returned.page(number), answer_of(turns, stops), returned.bookmarks)
 }
 
 test "no page objects to the truth" {

@@ -3,9 +3,10 @@ import ./answer { Answer, Ranking, all_rankings, swapped }
 import ./book {
   Book, Page, PageNumber, Stain, allows_order, allows_order_and_notes, explains, explains_book,
 }
+import ./card_verdict
 import ./history { History }
 import ./layout
-import ./objection { Objection }
+import ./objection
 import ./refutation { Refutation }
 import ./trail
 
@@ -42,7 +43,8 @@ pub fn rival(returned: Book, truth: Answer) -> Answer? {
   }
 
   candidates(returned).first_where(guess => {
-    guess != truth and first_contradiction(returned, guess) is none
+    guess != truth
+      and returned.pages.all(page => objection.to_card(page, guess, returned.bookmarks) is none)
   })
 }
 
@@ -72,43 +74,6 @@ fn possible_stops(returned: Book) -> List<Ranking> {
   all_rankings().filter(stops => {
     returned.pages.all(page => objection.to_stops(page, stops, returned.bookmarks) is none)
   })
-}
-
-pub data Contradiction { page: PageNumber, reason: Objection }
-
-fn first_contradiction(returned: Book, guess: Answer) -> Contradiction? {
-  claim (result is none) == explains_book(guess, returned)
-  claim if result is some(found) {
-    not explains(guess, returned.page(found.page), returned.bookmarks)
-      and objection.is_fair(found.reason, returned.page(found.page), guess, returned.bookmarks)
-      and every earlier in 1..found.page {
-        explains(guess, returned.page(earlier), returned.bookmarks)
-      }
-  }
-
-  for index, page in returned.pages {
-    if objection.to_answer(page, guess, returned.bookmarks) is some(reason) {
-      return Contradiction { page: index + 1, reason }
-    }
-  }
-
-  none
-}
-
-// Returns none for the right answer.
-pub fn Puzzle.contradict(self, guess: Answer) -> Contradiction? {
-  claim (result is none) == (guess == @truth)
-  claim if result is some(found) { not explains(guess, @book.page(found.page), @book.bookmarks) }
-  claim if result is some(found) {
-    objection.is_fair(found.reason, @book.page(found.page), guess, @book.bookmarks)
-  }
-
-  // It's the first page that contradicts the guess.
-  claim if result is some(found) {
-    every earlier in 1..found.page { explains(guess, @book.page(earlier), @book.bookmarks) }
-  }
-
-  first_contradiction(@book, guess)
 }
 
 // It's the first page that rules out the order by itself. If none does, it's the first that rules
@@ -150,7 +115,7 @@ pub fn Puzzle.contradict_order(self, turns: Ranking) -> Refutation? {
 
     proof ruling_out_is_exact(self, turns, index + 1)
     if objection.rules_out_order(page, turns)
-        and objection.to_answer(page, guess, @book.bookmarks) is some(reason) {
+        and objection.to_card(page, guess, @book.bookmarks) is some(reason) {
       return Refutation { page: index + 1, reason: :by_itself(reason) }
     }
   }
@@ -167,7 +132,7 @@ pub fn Puzzle.contradict_order(self, turns: Ranking) -> Refutation? {
     }
   }
 
-  found = try @contradict(guess)
+  found = try card_verdict.judge(self, guess)
   proof refutation.two_bookmarks_are_enough(self, turns, found.page)
   reason = refutation.from_two_bookmarks(@book, turns, found.page)
     else panic("an invented book's notes leave just two bookmarks open")
@@ -178,12 +143,7 @@ pub fn Puzzle.contradict_order(self, turns: Ranking) -> Refutation? {
 pub spec fn Puzzle.is_fair_to_order(self, turns: Ranking, found: Refutation) -> Bool {
   :by_itself(reason) = found.reason else return found.is_true_of_bookmarks(turns, @book)
   reason is not :wrote_beyond(_)
-    and objection.is_fair(
-      reason,
-      @book.page(found.page),
-      Answer { ..@truth, turns },
-      @book.bookmarks,
-    )
+    and reason.is_fair(@book.page(found.page), Answer { ..@truth, turns }, @book.bookmarks)
 }
 
 proof fn ruling_out_is_exact(made: Puzzle, turns: Ranking, number: PageNumber) {

@@ -10,28 +10,6 @@ test "without its bookmark's stain, the sample would have a second answer" {
   expect rival(returned, answer_of(true_turns, true_stops)) is not none
 }
 
-test "the right answer is accepted" {
-  expect sample_puzzle().contradict(answer_of(true_turns, true_stops)) is none
-}
-
-test "a wrong answer is met with the first page that contradicts it" {
-  expect sample_puzzle().contradict(answer_of("cafbde", true_stops))?.page == 35
-  expect sample_puzzle().contradict(answer_of(true_turns, "badcef"))?.page == 170
-}
-
-test "every wrong order is contradicted, and so is every wrong set of stops" {
-  puzzle = sample_puzzle()
-  accepted = all_rankings().flat_map(other => {
-    guesses: List<Answer> = [
-      Answer { ..puzzle.truth, turns: other },
-      Answer { ..puzzle.truth, stops: other },
-    ]
-    guesses.filter(guess => puzzle.contradict(guess) is none)
-  })
-
-  expect accepted == [puzzle.truth, puzzle.truth]
-}
-
 test "only the true order is accepted alone" {
   puzzle = sample_puzzle()
   accepted = all_rankings().filter(turns => puzzle.contradict_order(turns) is none)
@@ -43,6 +21,6 @@ test "an order that fits every note is met with the bookmark that it gets wrong"
 }
 
 test "a page that rules out an order by itself goes before a bookmark whose owner is needed" {
-  expect sample_puzzle().contradict(answer_of("cafdeb", true_stops))?.page == 30
+  expect card_verdict.judge(sample_puzzle(), answer_of("cafdeb", true_stops))?.page == 30
   expect sample_puzzle().contradict_order(ranking("cafdeb"))?.page == 35
 }

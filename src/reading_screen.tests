@@ -4,7 +4,7 @@ import ./in_coffee { InCoffee }
 import ./invent { BookNumber }
 import ./keepsake { Keepsake }
 import ./legibility { check_marks, clear_rows }
-import ./objection { Objection }
+import ./objection { CardObjection }
 import ./player {
   Player, beside_page, columns_of, down, keys_for, reason_on, right, screen_after, story_width, up,
 }
@@ -121,7 +121,7 @@ test "no rebuttal's banner reaches the rows that hold the marks" {
   stain = Stain { liquid: each(Liquid.all), source: 239, reach: 1, spiller }
   is_marked = each(true, false)
   found = InCoffee { page: 238, bookmark: Bookmark { place: 0, is_stained: is_marked }, stain }
-  reasons: List<Objection> = [
+  reasons: List<CardObjection> = [
     :wrote_beyond(reader),
     :bends(reader, spiller),
     :ink(Note { writer: reader, is_soaked: is_marked }, stain),
@@ -130,7 +130,7 @@ test "no rebuttal's banner reaches the rows that hold the marks" {
   for reason in reasons {
     for order in ["abcdef", "fedcba"] {
       guess = answer_of(order, order)
-      text = rebuttal.explain(reason, guess, [234, 235, 236, 237, 238, 239])
+      text = rebuttal.against_card(reason, guess, [234, 235, 236, 237, 238, 239])
       check_banner_is_low(Rebuttal { page: 238, text })
 
       // A bookmark has other words when it's against an order alone.

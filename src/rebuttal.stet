@@ -4,13 +4,14 @@ import ./book { BookmarkPages, Stain }
 import ./captions { condition_of, condition_of_bookmark }
 import ./explanation { listed }
 import ./in_coffee { InCoffee }
-import ./objection { Objection }
+import ./objection { CardObjection }
 import ./refutation { Reason }
 import ./shortlist { FurthestNote, Shortlist }
 
 const number_words = ["two", "three", "four", "five"]
 
-pub fn explain(reason: Objection, guess: Answer, bookmarks: BookmarkPages) -> Text {
+// The banner for a full card.
+pub fn against_card(reason: CardObjection, guess: Answer, bookmarks: BookmarkPages) -> Text {
   match reason {
     :wrote_beyond(writer) => {
       stop = bookmarks[guess.stops.place_of(writer)]
@@ -121,7 +122,7 @@ fn look_of(found: InCoffee) -> Text {
 }
 
 // The page is enough by itself, so this doesn't name a bookmark's owner.
-fn explain_order(reason: Objection, turns: Ranking) -> Text {
+fn explain_order(reason: CardObjection, turns: Ranking) -> Text {
   proved require reason is not :wrote_beyond(_)
 
   match reason {

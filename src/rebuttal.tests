@@ -1,4 +1,5 @@
 // Examples of each kind of rebuttal. referee.tests checks them all against a model.
+import ./card_verdict
 import ./invent { BookNumber }
 import ./objection
 import ./puzzle { Puzzle }
@@ -7,8 +8,8 @@ import ./samples { answer_of, ranking, sample_puzzle, true_stops, true_turns }
 fn rebuttal_of(turns: Str, stops: Str) -> Text {
   sample = sample_puzzle()
   guess = answer_of(turns, stops)
-  found = sample.contradict(guess) else panic("the guess is wrong")
-  explain(found.reason, guess, sample.book.bookmarks)
+  found = card_verdict.judge(sample, guess) else panic("the guess is wrong")
+  against_card(found.reason, guess, sample.book.bookmarks)
 }
 
 test "it sets what she said beside what the page shows" {

@@ -69,9 +69,9 @@ fn turn_of(guess: Answer, reader: Reader) -> Int { guess.turns.places[Int(reader
 fn check_every_page(returned: Book, guess: Answer) -> List<Text> {
   returned.pages.filter_map(page => {
     truthful = truthful_rebuttals(returned, page, guess)
-    reason = objection.to_answer(page, guess, returned.bookmarks)
+    reason = objection.to_card(page, guess, returned.bookmarks)
     expect (reason is none) == truthful.is_empty()
-    text = rebuttal.explain(try reason, guess, returned.bookmarks)
+    text = rebuttal.against_card(try reason, guess, returned.bookmarks)
     expect truthful.has(text)
     text
   })

@@ -6,13 +6,13 @@ import ./answer { Answer, Place, Ranking, Reader }
 import ./book { Book, PageNumber, allows_order, allows_order_and_notes, explains, notes_allow }
 import ./in_coffee { InCoffee }
 import ./layout
-import ./objection { Objection }
+import ./objection { CardObjection }
 import ./puzzle { Puzzle }
 import ./shortlist { Shortlist }
 import ./trail
 
 pub type Reason =
-  | by_itself(Objection)  // The page is enough, whoever left the bookmarks.
+  | by_itself(CardObjection)  // The page is enough, whoever left the bookmarks.
   | one_bookmark(Shortlist, InCoffee)  // Nobody on the shortlist can have left it.
   | two_bookmarks(Shortlist, Reader, InCoffee, InCoffee)  // This reader can have left neither.
 
