@@ -7,9 +7,9 @@ import ./hint { Hint }
 import ./invent { BookNumber }
 import ./notebook { Notebook }
 import ./objection { CardObjection }
+import ./order_verdict { WrongOrder }
 import ./page_art
 import ./rebuttal
-import ./refutation { Refutation }
 import ./trail
 import ./volume { Volume }
 import ./worksheet { Cursor, Worksheet }
@@ -168,14 +168,14 @@ pub fn Game.hand_in(edit self) {
     made = @volume.puzzle
     if not @card.is_full() and @card.says_order(turns) and turns != made.truth.turns {
       @screen is :reading
-        and made.refutes_order_at(turns, @page_number())
+        and order_verdict.is_page_due(made, turns, @page_number())
         and @rebuttal is some(shown)
         and shown.page == @page_number()
-        and any found: Refutation {
+        and any found: WrongOrder {
           found.page == shown.page
-            and made.is_fair_to_order(turns, found)
+            and order_verdict.is_fair(made, turns, found)
             and found.can_be_checked(turns, made.book)
-            and shown.text == rebuttal.summarize(found.reason, turns)
+            and shown.text == rebuttal.against_order(found.reason, turns)
             and shown.whole_reason == rebuttal.whole_reason(found.reason, turns)
         }
     }
@@ -220,7 +220,7 @@ fn Game.hand_in_order(edit self) {
   proved require not @card.is_full()
 
   turns = @card.order()
-  found = @volume.puzzle.contradict_order(turns) else {
+  found = order_verdict.judge(@volume.puzzle, turns) else {
     @is_order_confirmed = true
     @rebuttal = none
     return
@@ -228,7 +228,7 @@ fn Game.hand_in_order(edit self) {
 
   @rebut(Rebuttal {
     page: found.page,
-    text: rebuttal.summarize(found.reason, turns),
+    text: rebuttal.against_order(found.reason, turns),
     whole_reason: rebuttal.whole_reason(found.reason, turns),
   })
 }

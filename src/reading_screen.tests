@@ -5,11 +5,11 @@ import ./invent { BookNumber }
 import ./keepsake { Keepsake }
 import ./legibility { check_marks, clear_rows }
 import ./objection { CardObjection }
+import ./order_verdict { OrderObjection }
 import ./player {
   Player, beside_page, columns_of, down, keys_for, reason_on, right, screen_after, story_width, up,
 }
 import ./rebuttal
-import ./refutation { Reason }
 import ./samples { all_clues, answer_of, ranking }
 import ./shortlist { FurthestNote, Shortlist }
 
@@ -135,7 +135,7 @@ test "no rebuttal's banner reaches the rows that hold the marks" {
 
       // A bookmark has other words when it's against an order alone.
       if reason is :bookmark(_, _) {
-        alone = rebuttal.summarize(:by_itself(reason), guess.turns)
+        alone = rebuttal.against_order(:by_itself(reason), guess.turns)
         check_banner_is_low(Rebuttal { page: 238, text: alone })
       }
     }
@@ -183,7 +183,7 @@ test "the longest reasons and their banners fit their room" {
     stain: Stain { liquid: :coffee, source: 239, reach: 1, spiller },
   })
 
-  var reasons: List<Reason> = [:one_bookmark(owners, coffees[1])]
+  var reasons: List<OrderObjection> = [:one_bookmark(owners, coffees[1])]
   if size == 2 {
     reasons.push(:one_bookmark(owners, coffees[0]))
     reasons.push(:two_bookmarks(owners, :bram, coffees[0], coffees[1]))
@@ -192,7 +192,7 @@ test "the longest reasons and their banners fit their room" {
   turns = ranking(each("abcdef", "fedcba"))
   for reason in reasons {
     whole = rebuttal.whole_reason(reason, turns) else panic("it rests on the notes")
-    text = rebuttal.summarize(reason, turns)
+    text = rebuttal.against_order(reason, turns)
     check_banner_is_low(Rebuttal { page: 238, text, whole_reason: whole })
 
     var slip = Sheet.new(page_art.width, page_art.height)

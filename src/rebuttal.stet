@@ -5,7 +5,7 @@ import ./captions { condition_of, condition_of_bookmark }
 import ./explanation { listed }
 import ./in_coffee { InCoffee }
 import ./objection { CardObjection }
-import ./refutation { Reason }
+import ./order_verdict { OrderObjection }
 import ./shortlist { FurthestNote, Shortlist }
 
 const number_words = ["two", "three", "four", "five"]
@@ -31,7 +31,7 @@ pub fn against_card(reason: CardObjection, guess: Answer, bookmarks: BookmarkPag
 }
 
 // The banner for an order that's handed in alone.
-pub fn summarize(reason: Reason, turns: Ranking) -> Text {
+pub fn against_order(reason: OrderObjection, turns: Ranking) -> Text {
   proved require reason is not :by_itself(:wrote_beyond(_))
 
   match reason {
@@ -48,7 +48,7 @@ pub fn summarize(reason: Reason, turns: Ranking) -> Text {
 }
 
 // Returns none if the banner says it all.
-pub fn whole_reason(reason: Reason, turns: Ranking) -> Text? {
+pub fn whole_reason(reason: OrderObjection, turns: Ranking) -> Text? {
   match reason {
     :by_itself(_) => none
     :one_bookmark(owners, found) => {

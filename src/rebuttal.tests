@@ -32,8 +32,8 @@ test "a bookmark's rebuttal names the owner that she gave it" {
 }
 
 fn rebuttal_of_order(made: Puzzle, initials: Str) -> (Int, Text) {
-  found = made.contradict_order(ranking(initials)) else panic("the order is wrong")
-  (found.page, summarize(found.reason, ranking(initials)))
+  found = order_verdict.judge(made, ranking(initials)) else panic("the order is wrong")
+  (found.page, against_order(found.reason, ranking(initials)))
 }
 
 test "an order's rebuttal names a bookmark's owner as far as the notes settle it" {
@@ -52,7 +52,7 @@ test "an order's rebuttal names a bookmark's owner as far as the notes settle it
 }
 
 fn reason_in(number: BookNumber, initials: Str) -> Text? {
-  found = try invent.new_puzzle(number).contradict_order(ranking(initials))
+  found = try order_verdict.judge(invent.new_puzzle(number), ranking(initials))
   whole_reason(found.reason, ranking(initials))
 }
 

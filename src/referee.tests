@@ -5,6 +5,7 @@ import ./answer { Answer, Ranking, Reader }
 import ./book { Book, Page }
 import ./invent { BookNumber }
 import ./objection
+import ./order_verdict
 import ./player { Player, banner_on, reason_on }
 import ./puzzle { Puzzle }
 import ./rebuttal
@@ -136,7 +137,7 @@ fn check_order(made: Puzzle, allowed: [Ranking], turns: Ranking) {
   alone = first_page_against(made.book, turns, all_round)
   with_notes = alone else first_page_against(made.book, turns, allowed)
   due = with_notes else first_page_against(made.book, turns, [made.truth.stops])
-  found = made.contradict_order(turns)
+  found = order_verdict.judge(made, turns)
   expect (found is none) == (turns == made.truth.turns)
   expect found?.page == due?.number
   some(wrong) = found else return
@@ -144,8 +145,8 @@ fn check_order(made: Puzzle, allowed: [Ranking], turns: Ranking) {
   page = made.book.page(wrong.page)
   whole = rebuttal.whole_reason(wrong.reason, turns)
   expect (whole is none) == (alone is not none)
-  some(words) =
-    whole else return check_page_alone(made, turns, page, rebuttal.summarize(wrong.reason, turns))
+  some(words) = whole
+    else return check_page_alone(made, turns, page, rebuttal.against_order(wrong.reason, turns))
 
   // If no one bookmark will do, each dealing fails on its own.
   needed = if with_notes is not none {

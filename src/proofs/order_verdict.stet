@@ -1,44 +1,7 @@
 // In an invented book, one bookmark or two are always enough, and she can check them.
-part of refutation
+part of order_verdict
 
-// The book has this bookmark in coffee, and the shortlist has just those whom the notes allow it.
-pub spec fn lists_owners(listed: Shortlist, found: InCoffee, returned: Book) -> Bool {
-  found.is_shown_by(returned)
-    and listed.is_shown_by(returned)
-    and listed.first <= found.bookmark.place <= listed.last
-    and listed.has_just_those_allowed(returned)
-}
-
-// The order puts them on the wrong side of the spill, for this bookmark to be theirs.
-pub spec fn is_misplaced(reader: Reader, found: InCoffee, turns: Ranking) -> Bool {
-  (turn, spill) = (turns.place_of(reader), turns.place_of(found.stain.spiller))
-  if found.bookmark.is_stained { turn >= spill } else { turn < spill }
-}
-
-// Each thing that it says of the bookmarks is so.
-pub spec fn Refutation.is_true_of_bookmarks(self, turns: Ranking, returned: Book) -> Bool {
-  match @reason {
-    :by_itself(_) => true
-    :one_bookmark(listed, found) => {
-      found.page == @page and lists_owners(listed, found, returned) and every reader: Reader {
-        if listed.readers.has(reader) { is_misplaced(reader, found, turns) }
-      }
-    }
-    :two_bookmarks(listed, reader, first, last) => {
-      (first.page == @page or last.page == @page)
-        and lists_owners(listed, first, returned)
-        and lists_owners(listed, last, returned)
-        and first.bookmark.place == listed.first
-        and last.bookmark.place == listed.last
-        and listed.last == listed.first + 1
-        and listed.readers.has(reader)
-        and is_misplaced(reader, first, turns)
-        and is_misplaced(reader, last, turns)
-    }
-  }
-}
-
-pub proof fn a_true_reason_can_be_checked(shown: Refutation, turns: Ranking, returned: Book) {
+proof fn a_true_reason_can_be_checked(shown: WrongOrder, turns: Ranking, returned: Book) {
   require layout.is_sound(returned),
     shown.is_true_of_bookmarks(turns, returned),
     shown.reason is not :by_itself(_)
@@ -82,6 +45,25 @@ proof fn coffee_binds(found: InCoffee, guess: Answer, returned: Book) {
     == not is_misplaced(guess.stops.reader_at(found.bookmark.place), found, guess.turns)
 }
 
+proof fn ruling_out_is_exact(made: Puzzle, turns: Ranking, number: PageNumber) {
+  spec page = made.book.page(number)
+  claim objection.rules_out_order(page, turns) != allows_order(turns, page, made.book.bookmarks)
+
+  (stops, bookmarks) = (made.truth.stops, made.book.bookmarks)
+  prove explains(made.truth, page, bookmarks)
+  (some(bookmark), some(stain)) = (page.bookmark, page.stain) else {
+    prove objection.rules_out_order(page, turns)
+      != explains(Answer { turns, stops }, page, bookmarks)
+    return
+  }
+
+  // A stained bookmark could be the first borrower's, and a clean one the spiller's own.
+  owner = if bookmark.is_stained { turns.reader_at(0) } else { stain.spiller }
+  dealt = swapped(stops, owner, stops.reader_at(bookmark.place))
+  prove objection.rules_out_order(page, turns)
+    != explains(Answer { turns, stops: dealt }, page, bookmarks)
+}
+
 // If a page can be explained at all, then only a bookmark in coffee can fail a dealing that the
 // notes allow.
 proof fn only_coffee_is_left(returned: Book, guess: Answer, number: PageNumber) {
@@ -91,14 +73,14 @@ proof fn only_coffee_is_left(returned: Book, guess: Answer, number: PageNumber) 
     or InCoffee.on(returned.page(number)) is not none
 }
 
-pub proof fn one_bookmark_is_exact(made: Puzzle, turns: Ranking, number: PageNumber) {
+proof fn one_bookmark_is_exact(made: Puzzle, turns: Ranking, number: PageNumber) {
   require trail.is_laid(made), allows_order(turns, made.book.page(number), made.book.bookmarks)
 
   spec reason = from_one_bookmark(made.book, turns, number)
   claim (reason is none) == allows_order_and_notes(turns, made.book, number)
   claim if reason is some(given) {
     given is :one_bookmark(_, _)
-      and Refutation { page: number, reason: given }.is_true_of_bookmarks(turns, made.book)
+      and WrongOrder { page: number, reason: given }.is_true_of_bookmarks(turns, made.book)
   }
 
   returned = made.book
@@ -122,15 +104,20 @@ pub proof fn one_bookmark_is_exact(made: Puzzle, turns: Ranking, number: PageNum
   }
 }
 
-spec fn is_true_pair(given: Reason?, returned: Book, turns: Ranking, number: PageNumber) -> Bool {
+spec fn is_true_pair(
+  given: OrderObjection?,
+  returned: Book,
+  turns: Ranking,
+  number: PageNumber,
+) -> Bool {
   given is some(reason)
     and reason is :two_bookmarks(_, _, _, _)
-    and Refutation { page: number, reason }.is_true_of_bookmarks(turns, returned)
+    and WrongOrder { page: number, reason }.is_true_of_bookmarks(turns, returned)
 }
 
 // The true dealing fails on this page, but some other that the notes allow doesn't. That one has to
 // fail on another page, since the book has just one answer.
-pub proof fn two_bookmarks_are_enough(made: Puzzle, turns: Ranking, number: PageNumber) {
+proof fn two_bookmarks_are_enough(made: Puzzle, turns: Ranking, number: PageNumber) {
   require trail.is_laid(made)
   require every other: PageNumber { allows_order_and_notes(turns, made.book, other) }
   require not explains(Answer { ..made.truth, turns }, made.book.page(number), made.book.bookmarks)
