@@ -18,7 +18,8 @@ const max_scroll = (page_count - 1) * page_art.height
 
 pub type Screen = rules | reading | edge | card | worksheet | ending
 
-// Why her last answer was wrong. It's shown whenever its page is.
+// The words against her last answer, whether a full card or an order alone. They're shown whenever
+// their page is.
 pub data Rebuttal {
   page: PageNumber,
   text: Text,
@@ -173,7 +174,7 @@ pub fn Game.hand_in(edit self) {
         and shown.page == @page_number()
         and any found: WrongOrder {
           found.page == shown.page
-            and order_verdict.is_fair(made, turns, found)
+            and found.is_fair(turns, made.book)
             and found.can_be_checked(turns, made.book)
             and shown.text == rebuttal.against_order(found.reason, turns)
             and shown.whole_reason == rebuttal.whole_reason(found.reason, turns)

@@ -1,15 +1,35 @@
-// Finds what a page has against an answer. This module sees the book, and never the history.
+// Finds what one page has against a guess. The two verdicts are built on this, and so is the search
+// for a second answer. This module sees the book, and never the history.
 import ./answer { Answer, Ranking, Reader }
 import ./book { BookmarkPages, Note, Page, Stain }
 import ./in_coffee { InCoffee }
 
+// What a page's notes have against an order, whether that's on a full card or alone.
+pub type NoteObjection = bends(later: Reader, earlier: Reader) | ink(Note, Stain)
+
+// What a page has against a full card. `owner` is whoever the card gives the bookmark to.
 pub type CardObjection =
+  | notes(NoteObjection)
   | wrote_beyond(writer: Reader)
-  | bends(later: Reader, earlier: Reader)
-  | ink(Note, Stain)
   | bookmark(owner: Reader, InCoffee)
 
-// The page has the marks that the objection names, and the answer says the opposite of them.
+// The page has the marks that the objection names, and the order says the opposite of them.
+pub spec fn NoteObjection.is_fair(self, page: Page, turns: Ranking) -> Bool {
+  match self {
+    :bends(later, earlier) => {
+      turns.is_before(later, earlier) and any i in 1..page.notes.size {
+        page.notes[i - 1].writer == earlier and page.notes[i].writer == later
+      }
+    }
+    :ink(note, stain) => {
+      page.notes.has(note)
+        and page.stain == stain
+        and note.is_soaked != turns.is_before(note.writer, stain.spiller)
+    }
+  }
+}
+
+// The page has the marks that the objection names, and the card says the opposite of them.
 pub spec fn CardObjection.is_fair(
   self,
   page: Page,
@@ -17,19 +37,10 @@ pub spec fn CardObjection.is_fair(
   bookmarks: BookmarkPages,
 ) -> Bool {
   match self {
+    :notes(reason) => reason.is_fair(page, answer.turns)
     :wrote_beyond(writer) => {
       page.notes.any(note => note.writer == writer)
         and bookmarks[answer.stops.place_of(writer)] < page.number
-    }
-    :bends(later, earlier) => {
-      answer.is_before(later, earlier) and any i in 1..page.notes.size {
-        page.notes[i - 1].writer == earlier and page.notes[i].writer == later
-      }
-    }
-    :ink(note, stain) => {
-      page.notes.has(note)
-        and page.stain == stain
-        and note.is_soaked != answer.is_before(note.writer, stain.spiller)
     }
     :bookmark(owner, found) => {
       found.page == page.number
@@ -46,13 +57,12 @@ pub fn to_card(page: Page, answer: Answer, bookmarks: BookmarkPages) -> CardObje
   claim (result is none) == book.explains(answer, page, bookmarks)
   claim if result is some(reason) { reason.is_fair(page, answer, bookmarks) }
 
-  to_turns(page, answer.turns)
-    else to_stops(page, answer.stops, bookmarks)
-    else to_owner(page, answer)
+  if to_turns(page, answer.turns) is some(reason) { return :notes(reason) }
+  to_stops(page, answer.stops, bookmarks) else to_owner(page, answer)
 }
 
 // The order and the stops can each be objected to alone, which lets a search rule most out early.
-pub fn to_turns(page: Page, turns: Ranking) -> CardObjection? {
+pub fn to_turns(page: Page, turns: Ranking) -> NoteObjection? {
   for i in 1..page.notes.size {
     earlier = page.notes[i - 1].writer
     later = page.notes[i].writer
@@ -65,16 +75,6 @@ pub fn to_turns(page: Page, turns: Ranking) -> CardObjection? {
   })
 
   :ink(note, stain)
-}
-
-// Whether the page contradicts an order by itself, whoever left the bookmarks.
-pub fn rules_out_order(page: Page, turns: Ranking) -> Bool {
-  if to_turns(page, turns) is not none { return true }
-
-  // Nobody can have left a bookmark before the first borrower's spill.
-  page.bookmark?.is_stained == true
-    and page.stain is some(stain)
-    and turns.place_of(stain.spiller) == 0
 }
 
 pub fn to_stops(page: Page, stops: Ranking, bookmarks: BookmarkPages) -> CardObjection? {

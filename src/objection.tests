@@ -10,12 +10,12 @@ test "no page objects to the truth" {
 }
 
 test "a note can't bend around a later one" {
-  expect objection_on(5, "acfbed", true_stops) == :bends(:ada, :cleo)
+  expect objection_on(5, "acfbed", true_stops) == :notes(:bends(:ada, :cleo))
 }
 
 test "blurred ink came before the splash, and sharp ink after it" {
-  expect objection_on(13, "cfabed", true_stops) is some(:ink(Note { writer: :ada, .. }, _))
-  expect objection_on(17, "cabfed", true_stops) is some(:ink(Note { writer: :bram, .. }, _))
+  expect objection_on(13, "cfabed", true_stops) is some(:notes(:ink(Note { writer: :ada, .. }, _)))
+  expect objection_on(17, "cabfed", true_stops) is some(:notes(:ink(Note { writer: :bram, .. }, _)))
 }
 
 test "a stained bookmark was left before the coffee" {

@@ -4,17 +4,22 @@
 part proofs/order_verdict
 
 import ./answer { Answer, Place, Ranking, Reader, swapped }
-import ./book { Book, PageNumber, allows_order, allows_order_and_notes, explains, notes_allow }
+import ./book {
+  Book, Page, PageNumber, allows_order, allows_order_and_notes, explains, notes_allow,
+}
 import ./card_verdict
 import ./in_coffee { InCoffee }
 import ./layout
-import ./objection { CardObjection }
+import ./objection { NoteObjection }
 import ./puzzle { Puzzle }
 import ./shortlist { Shortlist }
 import ./trail
 
+// What the book has against an order. The first two need just one page, whoever left the bookmarks.
+// None of them holds a bookmark's true owner, so no rebuttal can let that slip.
 pub type OrderObjection =
-  | by_itself(CardObjection)  // The page is enough, whoever left the bookmarks.
+  | notes(NoteObjection)
+  | spiller_first(InCoffee)  // It's stained, so somebody had the book before the spiller.
   | one_bookmark(Shortlist, InCoffee)  // Nobody on the shortlist can have left it.
   | two_bookmarks(Shortlist, Reader, InCoffee, InCoffee)  // This reader can have left neither.
 
@@ -25,43 +30,51 @@ pub fn judge(made: Puzzle, turns: Ranking) -> WrongOrder? {
   proved require trail.is_laid(made)
   claim never panics
   claim (result is none) == (turns == made.truth.turns)
-  claim if result is some(found) {
-    is_page_due(made, turns, found.page) and is_fair(made, turns, found)
+  claim if result is some(wrong) {
+    is_page_due(made, turns, wrong.page) and wrong.is_fair(turns, made.book)
   }
 
   // She can check it from just the pages that it points to.
-  claim if result is some(found) { found.can_be_checked(turns, made.book) }
+  claim if result is some(wrong) { wrong.can_be_checked(turns, made.book) }
 
-  guess = Answer { ..made.truth, turns }
-  for index, page in made.book.pages {
+  returned = made.book
+  for index, page in returned.pages {
     invariant every earlier in 1..=index {
-      allows_order(turns, made.book.page(earlier), made.book.bookmarks)
+      allows_order(turns, returned.page(earlier), returned.bookmarks)
     }
 
-    proof ruling_out_is_exact(made, turns, index + 1)
-    if objection.rules_out_order(page, turns)
-        and objection.to_card(page, guess, made.book.bookmarks) is some(reason) {
-      return WrongOrder { page: index + 1, reason: :by_itself(reason) }
+    proof page_alone_is_exact(made, turns, index + 1)
+    if from_page_alone(page, turns) is some(reason) {
+      return WrongOrder { page: index + 1, reason }
     }
   }
 
   // The notes never settle the order, so it can still be wrong about a bookmark in coffee.
-  for index, _ in made.book.pages {
-    invariant every earlier in 1..=index { allows_order_and_notes(turns, made.book, earlier) }
+  for index, _ in returned.pages {
+    invariant every earlier in 1..=index { allows_order_and_notes(turns, returned, earlier) }
 
     page = index + 1
     proof one_bookmark_is_exact(made, turns, page)
-    if from_one_bookmark(made.book, turns, page) is some(reason) {
-      proof a_true_reason_can_be_checked(WrongOrder { page, reason }, turns, made.book)
+    if from_one_bookmark(returned, turns, page) is some(reason) {
+      proof a_fair_reason_can_be_checked(WrongOrder { page, reason }, turns, returned)
       return WrongOrder { page, reason }
     }
   }
 
-  found = try card_verdict.judge(made, guess)
-  proof two_bookmarks_are_enough(made, turns, found.page)
-  reason = from_two_bookmarks(made.book, turns, found.page)
+  // No one bookmark will do, so it gets the page that a card with the true bookmarks would.
+  page = (try card_verdict.judge(made, Answer { ..made.truth, turns })).page
+  proof two_bookmarks_are_enough(made, turns, page)
+  reason = from_two_bookmarks(returned, turns, page)
     else panic("an invented book's notes leave just two bookmarks open")
-  WrongOrder { page: found.page, reason }
+  WrongOrder { page, reason }
+}
+
+// Returns none unless the page contradicts the order by itself, whoever left the bookmarks.
+fn from_page_alone(page: Page, turns: Ranking) -> OrderObjection? {
+  if objection.to_turns(page, turns) is some(reason) { return :notes(reason) }
+  found = try InCoffee.on(page)
+  is_spiller_first = turns.place_of(found.stain.spiller) == 0
+  if found.bookmark.is_stained and is_spiller_first { :spiller_first(found) } else { none }
 }
 
 // Returns none unless the page has a bookmark that nobody on its shortlist can have left.
@@ -115,41 +128,14 @@ pub spec fn is_page_due(made: Puzzle, turns: Ranking, number: PageNumber) -> Boo
 }
 
 // The reason points to marks that are in the book, and that the order gets wrong.
-pub spec fn is_fair(made: Puzzle, turns: Ranking, found: WrongOrder) -> Bool {
-  :by_itself(reason) = found.reason else return found.is_true_of_bookmarks(turns, made.book)
-  reason is not :wrote_beyond(_)
-    and reason.is_fair(
-      made.book.page(found.page),
-      Answer { ..made.truth, turns },
-      made.book.bookmarks,
-    )
-}
-
-// The pages that the reason points to contradict the order, however the bookmarks are dealt.
-pub spec fn WrongOrder.can_be_checked(self, turns: Ranking, returned: Book) -> Bool {
-  every stops: Ranking {
-    any number: PageNumber {
-      @points_to(number)
-        and not explains(Answer { turns, stops }, returned.page(number), returned.bookmarks)
-    }
-  }
-}
-
-spec fn WrongOrder.points_to(self, number: PageNumber) -> Bool {
+pub spec fn WrongOrder.is_fair(self, turns: Ranking, returned: Book) -> Bool {
   match @reason {
-    :by_itself(_) => number == @page
-    :one_bookmark(listed, found) =>
-      number == found.page or listed.notes.any(note => note.page == number)
-    :two_bookmarks(listed, _, first, last) => {
-      number == first.page or number == last.page or listed.notes.any(note => note.page == number)
+    :notes(reason) => reason.is_fair(returned.page(@page), turns)
+    :spiller_first(found) => {
+      found.page == @page
+        and found.is_shown_by(returned)
+        and every reader: Reader { is_misplaced(reader, found, turns) }
     }
-  }
-}
-
-// Each thing that it says of the bookmarks is so.
-pub spec fn WrongOrder.is_true_of_bookmarks(self, turns: Ranking, returned: Book) -> Bool {
-  match @reason {
-    :by_itself(_) => true
     :one_bookmark(listed, found) => {
       found.page == @page and lists_owners(listed, found, returned) and every reader: Reader {
         if listed.readers.has(reader) { is_misplaced(reader, found, turns) }
@@ -181,4 +167,25 @@ spec fn lists_owners(listed: Shortlist, found: InCoffee, returned: Book) -> Bool
 spec fn is_misplaced(reader: Reader, found: InCoffee, turns: Ranking) -> Bool {
   (turn, spill) = (turns.place_of(reader), turns.place_of(found.stain.spiller))
   if found.bookmark.is_stained { turn >= spill } else { turn < spill }
+}
+
+// The pages that the reason points to contradict the order, however the bookmarks are dealt.
+pub spec fn WrongOrder.can_be_checked(self, turns: Ranking, returned: Book) -> Bool {
+  every stops: Ranking {
+    any number: PageNumber {
+      @points_to(number)
+        and not explains(Answer { turns, stops }, returned.page(number), returned.bookmarks)
+    }
+  }
+}
+
+spec fn WrongOrder.points_to(self, number: PageNumber) -> Bool {
+  match @reason {
+    :notes(_) | :spiller_first(_) => number == @page
+    :one_bookmark(listed, found) =>
+      number == found.page or listed.notes.any(note => note.page == number)
+    :two_bookmarks(listed, _, first, last) => {
+      number == first.page or number == last.page or listed.notes.any(note => note.page == number)
+    }
+  }
 }

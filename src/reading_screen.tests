@@ -123,8 +123,8 @@ test "no rebuttal's banner reaches the rows that hold the marks" {
   found = InCoffee { page: 238, bookmark: Bookmark { place: 0, is_stained: is_marked }, stain }
   reasons: List<CardObjection> = [
     :wrote_beyond(reader),
-    :bends(reader, spiller),
-    :ink(Note { writer: reader, is_soaked: is_marked }, stain),
+    :notes(:bends(reader, spiller)),
+    :notes(:ink(Note { writer: reader, is_soaked: is_marked }, stain)),
     :bookmark(reader, found),
   ]
   for reason in reasons {
@@ -135,7 +135,7 @@ test "no rebuttal's banner reaches the rows that hold the marks" {
 
       // A bookmark has other words when it's against an order alone.
       if reason is :bookmark(_, _) {
-        alone = rebuttal.against_order(:by_itself(reason), guess.turns)
+        alone = rebuttal.against_order(:spiller_first(found), guess.turns)
         check_banner_is_low(Rebuttal { page: 238, text: alone })
       }
     }

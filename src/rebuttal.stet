@@ -4,7 +4,7 @@ import ./book { BookmarkPages, Stain }
 import ./captions { condition_of, condition_of_bookmark }
 import ./explanation { listed }
 import ./in_coffee { InCoffee }
-import ./objection { CardObjection }
+import ./objection { CardObjection, NoteObjection }
 import ./order_verdict { OrderObjection }
 import ./shortlist { FurthestNote, Shortlist }
 
@@ -13,11 +13,11 @@ const number_words = ["two", "three", "four", "five"]
 // The banner for a full card.
 pub fn against_card(reason: CardObjection, guess: Answer, bookmarks: BookmarkPages) -> Text {
   match reason {
+    :notes(objected) => from_notes(objected, guess.turns)
     :wrote_beyond(writer) => {
       stop = bookmarks[guess.stops.place_of(writer)]
       "You had {writer.title} giving up on page {stop}, but {writer.title} wrote on this one."
     }
-    :bends(_, _) | :ink(_, _) => explain_order(reason, guess.turns)
     :bookmark(owner, found) => {
       (spiller, fact) = (found.stain.spiller, "it's {look_of(found)}")
       if owner == spiller {
@@ -32,10 +32,12 @@ pub fn against_card(reason: CardObjection, guess: Answer, bookmarks: BookmarkPag
 
 // The banner for an order that's handed in alone.
 pub fn against_order(reason: OrderObjection, turns: Ranking) -> Text {
-  proved require reason is not :by_itself(:wrote_beyond(_))
-
   match reason {
-    :by_itself(objected) => explain_order(objected, turns)
+    :notes(objected) => from_notes(objected, turns)
+    :spiller_first(found) => {
+      placing = "{found.stain.spiller.title} before whoever left this bookmark"
+      "You put {placing}, but it's {look_of(found)}."
+    }
     :one_bookmark(owners, _) => {
       upshot = if owners.readers[..] is [owner] { "{owner.title} can't" } else { "neither can" }
       "The notes make this bookmark {whose(owners, "or")}, but in your order {upshot} have left it."
@@ -50,7 +52,7 @@ pub fn against_order(reason: OrderObjection, turns: Ranking) -> Text {
 // Returns none if the banner says it all.
 pub fn whole_reason(reason: OrderObjection, turns: Ranking) -> Text? {
   match reason {
-    :by_itself(_) => none
+    :notes(_) | :spiller_first(_) => none
     :one_bookmark(owners, found) => {
       owning = "The bookmark on page {found.page} is {whose(owners, "or")}"
       "{owning}, since {evidence(owners)}. {against_everyone(owners.readers, found, turns)}"
@@ -59,6 +61,19 @@ pub fn whole_reason(reason: OrderObjection, turns: Ranking) -> Text? {
       owning = "The bookmarks on pages {first.page} and {last.page} are {whose(owners, "and")}"
       placing = against_both(reader, [first, last], turns)
       "{owning}, one way round or the other, since {evidence(owners)}. {placing}"
+    }
+  }
+}
+
+fn from_notes(reason: NoteObjection, turns: Ranking) -> Text {
+  match reason {
+    :bends(later, earlier) => {
+      fact = "{later.title}'s note bends around {earlier.title}'s"
+      "You put {later.title} {relative_to(turns, later, earlier)}, but {fact}."
+    }
+    :ink(note, stain) => {
+      fact = "{note.writer.title}'s note is {condition_of(note, stain.liquid)} {spill(stain)}"
+      "You put {note.writer.title} {relative_to(turns, note.writer, stain.spiller)}, but {fact}."
     }
   }
 }
@@ -121,34 +136,8 @@ fn look_of(found: InCoffee) -> Text {
   "{condition_of_bookmark(found.bookmark)} {spill(found.stain)}"
 }
 
-// The page is enough by itself, so this doesn't name a bookmark's owner.
-fn explain_order(reason: CardObjection, turns: Ranking) -> Text {
-  proved require reason is not :wrote_beyond(_)
-
-  match reason {
-    :wrote_beyond(_) => panic("an order doesn't say where anyone gave up")
-    :bends(later, earlier) => {
-      fact = "{later.title}'s note bends around {earlier.title}'s"
-      "You put {later.title} {relative_to(turns, later, earlier)}, but {fact}."
-    }
-    :ink(note, stain) => {
-      fact = "{note.writer.title}'s note is {condition_of(note, stain.liquid)} {spill(stain)}"
-      "You put {note.writer.title} {relative_to(turns, note.writer, stain.spiller)}, but {fact}."
-    }
-    :bookmark(owner, found) => {
-      (spiller, fact) = (found.stain.spiller, "it's {look_of(found)}")
-      placing = side_of(turns, spiller, owner)
-      "You put {spiller.title} {placing} whoever left this bookmark, but {fact}."
-    }
-  }
-}
-
 fn relative_to(turns: Ranking, reader: Reader, other: Reader) -> Text {
-  "{side_of(turns, reader, other)} {other.title}"
-}
-
-fn side_of(turns: Ranking, reader: Reader, other: Reader) -> Str {
-  if turns.is_before(reader, other) { "before" } else { "after" }
+  "{if turns.is_before(reader, other) { "before" } else { "after" }} {other.title}"
 }
 
 fn spill(stain: Stain) -> Text {

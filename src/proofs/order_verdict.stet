@@ -1,10 +1,8 @@
 // In an invented book, one bookmark or two are always enough, and she can check them.
 part of order_verdict
 
-proof fn a_true_reason_can_be_checked(shown: WrongOrder, turns: Ranking, returned: Book) {
-  require layout.is_sound(returned),
-    shown.is_true_of_bookmarks(turns, returned),
-    shown.reason is not :by_itself(_)
+proof fn a_fair_reason_can_be_checked(shown: WrongOrder, turns: Ranking, returned: Book) {
+  require layout.is_sound(returned), shown.is_fair(turns, returned)
   claim shown.can_be_checked(turns, returned)
 
   prove every stops: Ranking {
@@ -15,7 +13,8 @@ proof fn a_true_reason_can_be_checked(shown: WrongOrder, turns: Ranking, returne
   } by {
     guess = Answer { turns, stops }
     match shown.reason {
-      :by_itself(_) => {}
+      :notes(_) => {}
+      :spiller_first(found) => coffee_binds(found, guess, returned)
       :one_bookmark(listed, found) => {
         notes_bind(listed, guess, returned)
         coffee_binds(found, guess, returned)
@@ -45,23 +44,23 @@ proof fn coffee_binds(found: InCoffee, guess: Answer, returned: Book) {
     == not is_misplaced(guess.stops.reader_at(found.bookmark.place), found, guess.turns)
 }
 
-proof fn ruling_out_is_exact(made: Puzzle, turns: Ranking, number: PageNumber) {
+proof fn page_alone_is_exact(made: Puzzle, turns: Ranking, number: PageNumber) {
   spec page = made.book.page(number)
-  claim objection.rules_out_order(page, turns) != allows_order(turns, page, made.book.bookmarks)
+  claim (from_page_alone(page, turns) is none) == allows_order(turns, page, made.book.bookmarks)
 
   (stops, bookmarks) = (made.truth.stops, made.book.bookmarks)
   prove explains(made.truth, page, bookmarks)
   (some(bookmark), some(stain)) = (page.bookmark, page.stain) else {
-    prove objection.rules_out_order(page, turns)
-      != explains(Answer { turns, stops }, page, bookmarks)
+    prove (from_page_alone(page, turns) is none)
+      == explains(Answer { turns, stops }, page, bookmarks)
     return
   }
 
   // A stained bookmark could be the first borrower's, and a clean one the spiller's own.
   owner = if bookmark.is_stained { turns.reader_at(0) } else { stain.spiller }
   dealt = swapped(stops, owner, stops.reader_at(bookmark.place))
-  prove objection.rules_out_order(page, turns)
-    != explains(Answer { turns, stops: dealt }, page, bookmarks)
+  prove (from_page_alone(page, turns) is none)
+    == explains(Answer { turns, stops: dealt }, page, bookmarks)
 }
 
 // If a page can be explained at all, then only a bookmark in coffee can fail a dealing that the
@@ -80,7 +79,7 @@ proof fn one_bookmark_is_exact(made: Puzzle, turns: Ranking, number: PageNumber)
   claim (reason is none) == allows_order_and_notes(turns, made.book, number)
   claim if reason is some(given) {
     given is :one_bookmark(_, _)
-      and WrongOrder { page: number, reason: given }.is_true_of_bookmarks(turns, made.book)
+      and WrongOrder { page: number, reason: given }.is_fair(turns, made.book)
   }
 
   returned = made.book
@@ -112,7 +111,7 @@ spec fn is_true_pair(
 ) -> Bool {
   given is some(reason)
     and reason is :two_bookmarks(_, _, _, _)
-    and WrongOrder { page: number, reason }.is_true_of_bookmarks(turns, returned)
+    and WrongOrder { page: number, reason }.is_fair(turns, returned)
 }
 
 // The true dealing fails on this page, but some other that the notes allow doesn't. That one has to
