@@ -29,9 +29,9 @@ fn on_the_page(taken: Step, fills: [Mark], bookmarks: BookmarkPages) -> Text? {
     :bend(page, later, earlier) =>
       "{later.title}'s note on page {page} bends around {earlier.title}'s"
     :ink(page, note, stain) => "{note.writer.title}'s note on page {page} is {condition_of(note, stain.liquid)} {spill(stain)}"
-    :furthest_note(page, writer) => {
+    :furthest_note(note) => {
       passed = places_in(fills).map(place => "bookmark {place + 1} on page {bookmarks[place]}")
-      "{writer.title} wrote on page {page}, beyond {listed(passed, "and")}"
+      "{note.writer.title} wrote on page {note.page}, beyond {listed(passed, "and")}"
     }
     :own_coffee(found) | :rules_out(_, found) | :places_owner(_, found) => name_and_look(found)
     :chain(_, _, _) | :one_owner(_, _) | :one_bookmark(_, _) => none
@@ -53,7 +53,7 @@ fn rule_of(taken: Step) -> Str? {
     :bend(_, _, _) => "A later note bends around an earlier one"
     :ink(_, note, _) if note.is_soaked => "A spill spoils only the ink that's already there"
     :ink(_, _, _) => "A spill spoils all of the ink that earlier borrowers left"
-    :furthest_note(_, _) => "Nobody wrote beyond their own bookmark"
+    :furthest_note(_) => "Nobody wrote beyond their own bookmark"
     :chain(_, _, _) => none
     :one_owner(_, _) | :only_owner_left(_, _) => "Each bookmark has one owner"
     :one_bookmark(_, _) | :only_bookmark_left(_, _) => "Each borrower left one bookmark"

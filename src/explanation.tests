@@ -1,4 +1,5 @@
 import ./book { Bookmark, Note }
+import ./furthest_note { FurthestNote }
 import ./samples { worksheet_with }
 
 const pages: BookmarkPages = [30, 60, 90, 120, 150, 180]
@@ -19,7 +20,7 @@ test words_for {
   :bend(5, :ada, :cleo)                                     => "Ada's note on page 5 bends around Cleo's. A later note bends around an earlier one. So Cleo came before Ada."
   :ink(36, Note { writer: :cleo, is_soaked: true }, coffee) => "Cleo's note on page 36 is browned by the coffee that Edie owns up to on page 33. A spill spoils only the ink that's already there. So Cleo came before Edie."
   :ink(35, Note { writer: :dev }, coffee)                   => "Dev's note on page 35 is sharp, on top of the coffee that Edie owns up to on page 33. A spill spoils all of the ink that earlier borrowers left. So Edie came before Dev."
-  :furthest_note(50, :ada)                                  => "Ada wrote on page 50, beyond bookmark 1 on page 30. Nobody wrote beyond their own bookmark. So bookmark 1 isn't Ada's."
+  :furthest_note(FurthestNote { writer: :ada, page: 50 })   => "Ada wrote on page 50, beyond bookmark 1 on page 30. Nobody wrote beyond their own bookmark. So bookmark 1 isn't Ada's."
   :chain(:cleo, :ada, :fitz)                                => "It's marked that Cleo came before Ada and Ada came before Fitz. So Cleo came before Fitz."
   :one_owner(:dev, 2)                                       => "It's marked that bookmark 3 is Dev's. Each bookmark has one owner. So bookmark 3 isn't Ada's, Bram's, Cleo's, Edie's or Fitz's."
   :one_bookmark(:dev, 2)                                    => "It's marked that bookmark 3 is Dev's. Each borrower left one bookmark. So bookmarks 1, 2, 4, 5 and 6 aren't Dev's."
@@ -33,7 +34,7 @@ test words_for {
 }
 
 test "a step speaks only of the squares that it fills" {
-  taken = Step.furthest_note(110, :cleo)
+  taken = Step.furthest_note(FurthestNote { writer: :cleo, page: 110 })
   marked = worksheet_with([Mark { square: :bookmark(:cleo, 1), is_yes: false }])
   words = of(:step(taken, taken.fills(marked, pages)), pages)
   expect words.contains("beyond bookmark 1 on page 30 and bookmark 3 on page 90.")

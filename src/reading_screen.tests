@@ -1,5 +1,6 @@
 import ./answer { Answer, Ranking, Reader }
 import ./book { Bookmark, Liquid, Note, Page, Stain }
+import ./furthest_note { FurthestNote }
 import ./in_coffee { InCoffee }
 import ./invent { BookNumber }
 import ./keepsake { Keepsake }
@@ -11,7 +12,7 @@ import ./player {
 }
 import ./rebuttal
 import ./samples { all_clues, answer_of, ranking }
-import ./shortlist { FurthestNote, Shortlist }
+import ./shortlist { Shortlist }
 
 test "the page in view is described beside it" {
   expect screen_after(right.repeat(3)).contains("Dev wrote a note.")

@@ -3,10 +3,11 @@ import ./answer { Answer, Ranking, Reader }
 import ./book { BookmarkPages, Stain }
 import ./captions { condition_of, condition_of_bookmark }
 import ./explanation { listed }
+import ./furthest_note { FurthestNote }
 import ./in_coffee { InCoffee }
 import ./objection { CardObjection, NoteObjection }
 import ./order_verdict { OrderObjection }
-import ./shortlist { FurthestNote, Shortlist }
+import ./shortlist { Shortlist }
 
 const number_words = ["two", "three", "four", "five"]
 

@@ -4,10 +4,9 @@ part proofs/shortlist
 
 import ./answer { Place, Ranking, Reader, reader_count, swapped }
 import ./book { Book, PageNumber, notes_allow }
+import ./furthest_note { FurthestNote }
 import ./puzzle { Puzzle }
 import ./trail
-
-pub data FurthestNote { writer: Reader, page: PageNumber }
 
 // `readers` left the bookmarks from `first` to `last`, in some order, and `notes` show it.
 pub data Shortlist { first: Place, last: Place, readers: List<Reader>, notes: List<FurthestNote> }
@@ -31,12 +30,6 @@ pub spec fn Shortlist.has_just_those_allowed(self, returned: Book) -> Bool {
         notes_allow(stops, returned) and stops.place_of(reader) == place
       }
     }
-  }
-}
-
-spec fn FurthestNote.is_shown_by(self, returned: Book) -> Bool {
-  returned.page(@page).has_note_by(@writer) and every later: PageNumber {
-    if later > @page { not returned.page(later).has_note_by(@writer) }
   }
 }
 
@@ -69,7 +62,7 @@ pub fn of(returned: Book, place: Place) -> Shortlist {
 
   // A note that's before every bookmark shows nothing.
   witnesses = Reader.all.filter(reader => bookmarks_passed(returned, reader) >= max(first, 1))
-  notes = witnesses.filter_map(writer => furthest_note(returned, writer))
+  notes = witnesses.filter_map(writer => FurthestNote.by(writer, returned))
   Shortlist { first, last, readers, notes }
 }
 
@@ -86,16 +79,6 @@ fn bookmarks_passed(returned: Book, reader: Reader) -> Int {
     }
   }
 
-  furthest = furthest_note(returned, reader) else return 0
+  furthest = FurthestNote.by(reader, returned) else return 0
   returned.bookmarks.count(page => page < furthest.page)
-}
-
-fn furthest_note(returned: Book, writer: Reader) -> FurthestNote? {
-  claim if result is some(note) { note.writer == writer and note.is_shown_by(returned) }
-  claim if result is none {
-    every number: PageNumber { not returned.page(number).has_note_by(writer) }
-  }
-
-  index = try returned.pages.find_last_where(page => page.has_note_by(writer))
-  FurthestNote { writer, page: index + 1 }
 }

@@ -1,6 +1,7 @@
 // The steps of reasoning that a hint can take. This module sees the book, and never its answer.
 import ./answer { Answer, Place, Reader, all_places }
 import ./book { Book, BookmarkPages, Note, Page, PageNumber, Stain, explains }
+import ./furthest_note { FurthestNote }
 import ./in_coffee { InCoffee }
 import ./layout
 import ./worksheet { Mark, Worksheet }
@@ -8,7 +9,7 @@ import ./worksheet { Mark, Worksheet }
 pub type Step =
   | bend(page: PageNumber, later: Reader, earlier: Reader)
   | ink(page: PageNumber, Note, Stain)
-  | furthest_note(page: PageNumber, writer: Reader)
+  | furthest_note(FurthestNote)
   | chain(first: Reader, middle: Reader, last: Reader)
   | one_owner(owner: Reader, Place)
   | one_bookmark(owner: Reader, Place)
@@ -21,7 +22,8 @@ pub type Step =
 // The page of its clue. A step that only combines marks has none.
 pub fn Step.page(self) -> PageNumber? {
   match self {
-    :bend(page, _, _) | :ink(page, _, _) | :furthest_note(page, _) => page
+    :bend(page, _, _) | :ink(page, _, _) => page
+    :furthest_note(note) => note.page
     :own_coffee(found) | :rules_out(_, found) | :places_owner(_, found) => found.page
     :chain(_, _, _) | :one_owner(_, _) | :one_bookmark(_, _) => none
     :only_owner_left(_, _) | :only_bookmark_left(_, _) => none
@@ -31,7 +33,7 @@ pub fn Step.page(self) -> PageNumber? {
 // The marks that it rests on.
 pub fn Step.premises(self) -> List<Mark> {
   match self {
-    :bend(_, _, _) | :ink(_, _, _) | :furthest_note(_, _) | :own_coffee(_) => []
+    :bend(_, _, _) | :ink(_, _, _) | :furthest_note(_) | :own_coffee(_) => []
     :chain(first, middle, last) => [before(first, middle, true), before(middle, last, true)]
     :one_owner(owner, place) | :one_bookmark(owner, place) => [owns(owner, place, true)]
     :only_owner_left(owner, place) => nobody_else_owns(owner, place)
@@ -48,8 +50,10 @@ pub fn Step.conclusions(self, bookmarks: BookmarkPages) -> List<Mark> {
   match self {
     :bend(_, later, earlier) => [before(earlier, later, true)]
     :ink(_, note, stain) => [before(note.writer, stain.spiller, note.is_soaked)]
-    :furthest_note(page, writer) =>
-      all_places.filter(place => bookmarks[place] < page).map(place => owns(writer, place, false))
+    :furthest_note(note) => {
+      passed = all_places.filter(place => bookmarks[place] < note.page)
+      passed.map(place => owns(note.writer, place, false))
+    }
     :chain(first, _, last) => [before(first, last, true)]
     :one_owner(owner, place) => nobody_else_owns(owner, place)
     :one_bookmark(owner, place) => owns_no_other(owner, place)
@@ -108,11 +112,7 @@ pub spec fn Step.is_shown_by(self, returned: Book) -> Bool {
       notes = returned.page(page).notes
       notes.size == 1 and notes[0] == note and returned.page(page).stain == stain
     }
-    :furthest_note(page, writer) => {
-      returned.page(page).has_note_by(writer) and every later: PageNumber {
-        if later > page { not returned.page(later).has_note_by(writer) }
-      }
-    }
+    :furthest_note(note) => note.is_shown_by(returned)
     :own_coffee(found) => found.is_shown_by(returned) and found.bookmark.is_stained
     :rules_out(_, found) | :places_owner(_, found) => found.is_shown_by(returned)
     else => true
@@ -171,8 +171,7 @@ fn all_steps(returned: Book) -> List<Step> {
 
   // These steps keep the proof quick.
   prove every step: Step {
-    if step is :bend(_, _, _) | :ink(_, _, _) | :furthest_note(_, _)
-        and step.is_shown_by(returned) {
+    if step is :bend(_, _, _) | :ink(_, _, _) | :furthest_note(_) and step.is_shown_by(returned) {
       notes.has(step)
     }
   }
@@ -211,24 +210,36 @@ fn from_furthest_notes(returned: Book) -> List<Step> {
   proved require layout.is_sound(returned)
   claim every step in result { step.is_shown_by(returned) }
   claim every step: Step {
-    if step is :furthest_note(_, _) and step.is_shown_by(returned) { result.has(step) }
+    if step is :furthest_note(_) and step.is_shown_by(returned) { result.has(step) }
+  }
+
+  furthest = Reader.all.filter_map(writer => FurthestNote.by(writer, returned))
+  prove every note in furthest { note.is_shown_by(returned) }
+  prove every note: FurthestNote {
+    if note.is_shown_by(returned) {
+      furthest_on(returned.page(note.page), furthest).has(:furthest_note(note))
+    }
   } by {
-    if step.page() is some(number) {
-      prove furthest_notes_on(returned.page(number), returned).has(step)
+    prove FurthestNote.by(note.writer, returned) == note
+    prove furthest.has(note)
+  }
+
+  returned.pages.flat_map(page => furthest_on(page, furthest))
+}
+
+// Two that share a page come in the order that they were written.
+fn furthest_on(page: Page, furthest: [FurthestNote]) -> List<Step> {
+  claim every step in result { step is :furthest_note(note) and furthest.has(note) }
+  claim every note in furthest {
+    if note.page == page.number and page.has_note_by(note.writer) {
+      result.has(:furthest_note(note))
     }
   }
 
-  proof layout.pages_know_their_numbers(returned)
-  returned.pages.flat_map(page => furthest_notes_on(page, returned))
-}
-
-fn furthest_notes_on(page: Page, returned: Book) -> List<Step> {
-  claim if page == returned.page(page.number) { result.all(step => step.is_shown_by(returned)) }
-
-  later_pages = returned.pages[page.number..]
   page.notes
-    .filter(note => not later_pages.any(later => later.has_note_by(note.writer)))
-    .map(note => Step.furthest_note(page.number, note.writer))
+    .map(note => FurthestNote { writer: note.writer, page: page.number })
+    .filter(note => furthest.has(note))
+    .map(note => Step.furthest_note(note))
 }
 
 fn from_chains() -> List<Step> {

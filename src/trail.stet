@@ -5,6 +5,7 @@
 // some bookmark in coffee has to contradict it, and one of those bookmarks then gives a step.
 import ./answer { Answer, Place, Reader, reader_count, swapped }
 import ./book { Book, Page, PageNumber, explains, page_count }
+import ./furthest_note { FurthestNote }
 import ./in_coffee { InCoffee }
 import ./layout
 import ./puzzle { Puzzle }
@@ -348,10 +349,10 @@ proof fn note_is_used(
     note_is_used(made, marked, later, writer, place)
   }
 
-  is_spent(made, marked, :furthest_note(number, writer))
+  spent = Step.furthest_note(FurthestNote { writer, page: number })
+  is_spent(made, marked, spent)
   prove if made.book.bookmarks[place] < number {
-    Step.furthest_note(number, writer)
-      .conclusions(made.book.bookmarks)
+    spent.conclusions(made.book.bookmarks)
       .has(Mark { square: :bookmark(writer, place), is_yes: false })
   }
 }
