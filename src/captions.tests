@@ -1,4 +1,5 @@
 import ./answer { Reader }
+import ./book { Bookmark, Note }
 import ./samples { all_clues, sample_volume }
 
 test "a caption says what's on the page" {

@@ -40,7 +40,7 @@ fn add_notebook(edit screen: Sheet, jotted: Notebook, borrowed: Volume, top: Int
   }
 
   for row, number in jotted.open_leaf() {
-    caption = captions.describe(borrowed, number) else captions.unmarked
+    caption = captions.of_page(borrowed, number)
     screen.write(1, top + 1 + row, "{number}".pad_start(3), dim)
     screen.write(5, top + 1 + row, caption, Pen { color: sheet.chalk })
   }

@@ -1,6 +1,6 @@
 // Solves books from the text on the screen, by the rules on the slip. It calls none of the game's
 // own reasoning, so it shows that what the player is told is enough, and that it's true.
-import ./captions { describe, unmarked }
+import ./captions { of_page }
 import ./invent { BookNumber }
 import ./player { Player, beside_page, right }
 
@@ -112,6 +112,6 @@ test "any book's captions lead to exactly one answer, and the game accepts it" (
   number: BookNumber,
 ) {
   var she = Player.new(number)
-  captions = List.filled_by(240, at => describe(she.state.volume, at + 1) else unmarked)
+  captions = List.filled_by(240, at => of_page(she.state.volume, at + 1))
   solve(edit she, captions)
 }

@@ -1,11 +1,14 @@
 // Says what a hint did, and why.
 import ./answer { Place, Reader }
-import ./book { BookmarkPages, Stain }
-import ./captions { condition_of, condition_of_bookmark }
+import ./book { BookmarkPages }
 import ./hint { Hint }
 import ./in_coffee { InCoffee }
+import ./phrases { look_of_bookmark, look_of_note, series }
 import ./step { Step }
 import ./worksheet { Mark }
+
+// A hint cites the apology, since that's how she can tell whose stain it is.
+const spill_verb = "owns up to"
 
 pub fn of(given: Hint, bookmarks: BookmarkPages) -> Text {
   match given {
@@ -28,10 +31,11 @@ fn on_the_page(taken: Step, fills: [Mark], bookmarks: BookmarkPages) -> Text? {
   match taken {
     :bend(page, later, earlier) =>
       "{later.title}'s note on page {page} bends around {earlier.title}'s"
-    :ink(page, note, stain) => "{note.writer.title}'s note on page {page} is {condition_of(note, stain.liquid)} {spill(stain)}"
+    :ink(page, note, stain) =>
+      "{note.writer.title}'s note on page {page} is {look_of_note(note, stain, spill_verb)}"
     :furthest_note(note) => {
       passed = places_in(fills).map(place => "bookmark {place + 1} on page {bookmarks[place]}")
-      "{note.writer.title} wrote on page {note.page}, beyond {listed(passed, "and")}"
+      "{note.writer.title} wrote on page {note.page}, beyond {series(passed, "and")}"
     }
     :own_coffee(found) | :rules_out(_, found) | :places_owner(_, found) => name_and_look(found)
     :chain(_, _, _) | :one_owner(_, _) | :one_bookmark(_, _) => none
@@ -41,11 +45,7 @@ fn on_the_page(taken: Step, fills: [Mark], bookmarks: BookmarkPages) -> Text? {
 
 fn name_and_look(found: InCoffee) -> Text {
   name = "Bookmark {found.bookmark.place + 1} on page {found.page}"
-  "{name} is {condition_of_bookmark(found.bookmark)} {spill(found.stain)}"
-}
-
-fn spill(stain: Stain) -> Text {
-  "the {stain.liquid.name} that {stain.spiller.title} owns up to on page {stain.source}"
+  "{name} is {look_of_bookmark(found, spill_verb)}"
 }
 
 fn rule_of(taken: Step) -> Str? {
@@ -74,13 +74,13 @@ fn statement(marks: [Mark]) -> Text {
     owners = owners_in(marks)
     if owners.all(other => other == owner) {
       numbers = places_in(marks).map(other => "{other + 1}")
-      return "bookmarks {listed(numbers, "and")} aren't {owner.title}'s"
+      return "bookmarks {series(numbers, "and")} aren't {owner.title}'s"
     }
 
-    return "bookmark {place + 1} isn't {listed(owners.map(other => "{other.title}'s"), "or")}"
+    return "bookmark {place + 1} isn't {series(owners.map(other => "{other.title}'s"), "or")}"
   }
 
-  listed(marks.map(statement_of), "and")
+  series(marks.map(statement_of), "and")
 }
 
 fn statement_of(mark: Mark) -> Text {
@@ -98,9 +98,4 @@ fn owners_in(marks: [Mark]) -> List<Reader> {
 
 fn places_in(marks: [Mark]) -> List<Place> {
   marks.filter_map(mark => if mark.square is :bookmark(_, place) { place } else { none })
-}
-
-pub fn listed(items: [Text], conjunction: Str) -> Text {
-  last = items.size - 1
-  if last == 0 { items[0] } else { "{items[..last].join(", ")} {conjunction} {items[last]}" }
 }

@@ -1,4 +1,4 @@
-import ./book { Bookmark, Note }
+import ./book { Bookmark, Note, Stain }
 import ./furthest_note { FurthestNote }
 import ./samples { worksheet_with }
 

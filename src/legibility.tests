@@ -1,7 +1,7 @@
 // Checks that a page's marks can be seen with no color, for the tests to share.
 import extra/tui { Frame }
 import ./book { Page }
-import ./novel
+import ./line_breaks { wrap }
 import ./sheet { Sheet }
 import ./voices
 
@@ -37,6 +37,6 @@ pub fn check_marks(page: Page, rows: [Text]) {
   if page.stain is some(stain) and stain.source == page.number {
     voice = voices.of(stain.spiller)
     apology = if stain.liquid is :coffee { voice.coffee_apology } else { voice.seawater_apology }
-    expect novel.wrap(apology, note_width).all(line => clear.contains(line))
+    expect wrap(apology, note_width).all(line => clear.contains(line))
   }
 }

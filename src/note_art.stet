@@ -1,7 +1,7 @@
 // Draws the handwriting in a page's margin.
 import extra/tui
 import ./answer { Reader }
-import ./novel { wrap }
+import ./line_breaks { wrap }
 import ./sheet { Pen, Sheet }
 import ./stain_art { Blot }
 import ./voices

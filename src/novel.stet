@@ -1,6 +1,7 @@
 // The printed text. It has no clues in it, and is only there to be written on.
 import random { Rng }
 import ./book { PageNumber, page_count }
+import ./line_breaks { wrap }
 import ./prose
 
 pub const line_width = 31
@@ -83,22 +84,6 @@ fn Grammar.expand(edit self, template: Str) -> Text {
 
   text
 }
-
-// Breaks text into lines at its spaces.
-pub fn wrap(text: Str, width: Int, indent: Size = 0) -> List<Text> {
-  var lines = List<Text>()
-  for word in text.words() {
-    if edit lines.last() is some(line) and line.char_count() + 1 + word.char_count() <= width {
-      line.add(" {word}")
-    } else {
-      lines.push(" ".repeat(if lines.is_empty() { indent } else { 0 }) + word)
-    }
-  }
-
-  lines
-}
-
-expect wrap("one two three four", 9, indent: 2) == ["  one two", "three", "four"]
 
 test "every page has print that fits it, with no gaps left unfilled" {
   printed = Novel.new(random.new(each(1..=5)))

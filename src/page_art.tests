@@ -3,6 +3,7 @@ import ./book { Liquid, Stain }
 import ./invent { BookNumber }
 import ./keepsake { Keepsake }
 import ./legibility { check_marks, clear_rows, note_width, plain_rows }
+import ./line_breaks { wrap }
 import ./voices
 
 fn check_every_page(borrowed: Volume) {
@@ -81,7 +82,7 @@ test "any reply fits around any remark, on any row" {
   set_time_limit(120s)
   writer = each(Reader.all)
   remarks = Reader.all.flat_map(reader => voices.of(reader).remarks)
-  heights = Map.of(remarks, words => (novel.wrap(words, note_width).size, words))
+  heights = Map.of(remarks, words => (wrap(words, note_width).size, words))
   rows = List.filled_by(book.page_count, at => middle_row(Page { number: at + 1 }))
   for reply in voices.of(writer).replies {
     for _, remark in heights {

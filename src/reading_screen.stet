@@ -5,8 +5,8 @@ import ./captions
 import ./card_screen
 import ./edge_art
 import ./game { Game, Rebuttal }
+import ./line_breaks { wrap }
 import ./note_art
-import ./novel { wrap }
 import ./page_art
 import ./sheet { Pen, Sheet }
 
@@ -26,7 +26,7 @@ pub fn draw(edit screen: Sheet, state: Game) {
 fn add_caption(edit screen: Sheet, state: Game, top: Int) {
   number = state.page_number()
   screen.write(side_left, top, "PAGE {number} OF {page_count}", Pen { color: sheet.dim_chalk })
-  caption = captions.describe(state.volume, number) else captions.unmarked
+  caption = captions.of_page(state.volume, number)
   screen.write_lines(side_left, top + 1, wrap(caption, side_width), Pen { color: sheet.chalk })
   if state.notebook.pages.has(number) {
     screen.write(side_left, top + 7, "In your notebook.", Pen {

@@ -1,14 +1,14 @@
 // Says why a page contradicts the player's answer.
 import ./answer { Answer, Ranking, Reader }
-import ./book { BookmarkPages, Stain }
-import ./captions { condition_of, condition_of_bookmark }
-import ./explanation { listed }
+import ./book { BookmarkPages }
 import ./furthest_note { FurthestNote }
 import ./in_coffee { InCoffee }
 import ./objection { CardObjection, NoteObjection }
 import ./order_verdict { OrderObjection }
+import ./phrases { look_of_bookmark, look_of_note, series }
 import ./shortlist { Shortlist }
 
+const spill_verb = "spilled"
 const number_words = ["two", "three", "four", "five"]
 
 // The banner for a full card.
@@ -73,14 +73,14 @@ fn from_notes(reason: NoteObjection, turns: Ranking) -> Text {
       "You put {later.title} {relative_to(turns, later, earlier)}, but {fact}."
     }
     :ink(note, stain) => {
-      fact = "{note.writer.title}'s note is {condition_of(note, stain.liquid)} {spill(stain)}"
+      fact = "{note.writer.title}'s note is {look_of_note(note, stain, spill_verb)}"
       "You put {note.writer.title} {relative_to(turns, note.writer, stain.spiller)}, but {fact}."
     }
   }
 }
 
 fn whose(owners: Shortlist, conjunction: Str) -> Text {
-  listed(owners.readers.map(reader => "{reader.title}'s"), conjunction)
+  series(owners.readers.map(reader => "{reader.title}'s"), conjunction)
 }
 
 fn evidence(owners: Shortlist) -> Text {
@@ -98,7 +98,7 @@ fn evidence(owners: Shortlist) -> Text {
       "the {number_words[later.size - 2]} later bookmarks go"
     }
 
-    writers = listed(later.map(note => copy note.writer.title), "and")
+    writers = series(later.map(note => copy note.writer.title), "and")
     clauses.push("{bookmarks} to {writers}, who {wrote_on(later)}")
   }
 
@@ -109,12 +109,12 @@ fn evidence(owners: Shortlist) -> Text {
 fn wrote_on(notes: [FurthestNote]) -> Text {
   var pages = notes.map(note => "{note.page}")
   pages.dedup()
-  "wrote on {if pages.size == 1 { "page" } else { "pages" }} {listed(pages, "and")}"
+  "wrote on {if pages.size == 1 { "page" } else { "pages" }} {series(pages, "and")}"
 }
 
 fn against_everyone(readers: [Reader], found: InCoffee, turns: Ranking) -> Text {
   others = readers.filter(reader => reader != found.stain.spiller)
-  names = listed(others.map(reader => copy reader.title), "and")
+  names = series(others.map(reader => copy reader.title), "and")
   placing = "{names} {relative_to(turns, others[0], found.stain.spiller)}"
   if others.size < readers.size {
     // The spiller is on the shortlist. This doesn't strike them off it, which is hers to work out.
@@ -127,20 +127,14 @@ fn against_everyone(readers: [Reader], found: InCoffee, turns: Ranking) -> Text 
 
 fn against_both(reader: Reader, both: [InCoffee], turns: Ranking) -> Text {
   others = both.map(found => found.stain.spiller).filter(spiller => spiller != reader)
-  placing = listed(others.map(spiller => relative_to(turns, reader, spiller)), "and")
+  placing = series(others.map(spiller => relative_to(turns, reader, spiller)), "and")
   rule = if others.size < both.size { ", and a bookmark goes in last" } else { "" }
   facts = both.map(found => "page {found.page}'s is {look_of(found)}").join(", and ")
   "You put {reader.title} {placing}{rule}. But {facts}. So {reader.title} can have left neither."
 }
 
-fn look_of(found: InCoffee) -> Text {
-  "{condition_of_bookmark(found.bookmark)} {spill(found.stain)}"
-}
+fn look_of(found: InCoffee) -> Text { look_of_bookmark(found, spill_verb) }
 
 fn relative_to(turns: Ranking, reader: Reader, other: Reader) -> Text {
   "{if turns.is_before(reader, other) { "before" } else { "after" }} {other.title}"
-}
-
-fn spill(stain: Stain) -> Text {
-  "the {stain.liquid.name} that {stain.spiller.title} spilled on page {stain.source}"
 }

@@ -1,5 +1,5 @@
 // The librarian's slip, which opens the game and gives its rules.
-import ./novel { wrap }
+import ./line_breaks { wrap }
 import ./sheet { Pen, Sheet }
 
 const opening = "Six people borrowed this novel over the summer, once each. None of them finished it, and the sea had the card. In what order did they have it, and on which page did each give up? There's just one answer."

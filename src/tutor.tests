@@ -2,11 +2,11 @@
 // game's own reasoning, and it knows a hint only by its words and by the squares that it changed.
 import random
 import ./answer { Reader, all_places }
-import ./captions { describe, unmarked }
+import ./captions { of_page }
 import ./explanation
 import ./hint
 import ./invent { BookNumber }
-import ./novel { wrap }
+import ./line_breaks { wrap }
 import ./volume { Volume }
 import ./worksheet { Cursor, Worksheet }
 
@@ -130,7 +130,7 @@ const hint_width = 78
 const hint_rows = 5
 
 fn check_hints(borrowed: Volume, take marked: Worksheet) {
-  tutor = Tutor { captions: List.filled_by(240, at => describe(borrowed, at + 1) else unmarked) }
+  tutor = Tutor { captions: List.filled_by(240, at => of_page(borrowed, at + 1)) }
   loop {
     due = tutor.due(marked)
     given = hint.give(borrowed.puzzle, edit marked)

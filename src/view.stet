@@ -9,7 +9,7 @@ import ./edge_screen
 import ./ending_screen
 import ./game { Game }
 import ./keys
-import ./novel { wrap }
+import ./line_breaks { wrap }
 import ./reading_screen
 import ./rules_screen
 import ./sheet { Pen, Sheet }

@@ -6,7 +6,7 @@ import ./captions
 import ./explanation
 import ./game { Game }
 import ./hint { Hint }
-import ./novel { wrap }
+import ./line_breaks { wrap }
 import ./sheet { Pen, Sheet }
 import ./voices
 import ./worksheet { Column, Cursor, Square, Worksheet, column_count }
@@ -23,7 +23,7 @@ pub fn draw(edit screen: Sheet, state: Game) {
   pen = Pen { color: sheet.chalk }
   number = state.page_number()
   screen.write(1, 0, "PAGE {number} OF {page_count}", Pen { color: sheet.dim_chalk })
-  screen.write(1, 1, captions.describe(state.volume, number) else captions.unmarked, pen)
+  screen.write(1, 1, captions.of_page(state.volume, number), pen)
 
   bookmarks = state.volume.puzzle.book.bookmarks
   screen.paste(1, 3, draw_grids(state.worksheet, state.cursor, state.hint, bookmarks))
