@@ -3,8 +3,8 @@
 import random
 import ./answer { Reader, all_places }
 import ./captions { of_page }
-import ./explanation
 import ./hint
+import ./hint_words
 import ./invent { BookNumber }
 import ./line_breaks { wrap }
 import ./volume { Volume }
@@ -134,7 +134,7 @@ fn check_hints(borrowed: Volume, take marked: Worksheet) {
   loop {
     due = tutor.due(marked)
     given = hint.give(borrowed.puzzle, edit marked)
-    words = explanation.of(given, borrowed.puzzle.book.bookmarks)
+    words = hint_words.of(given, borrowed.puzzle.book.bookmarks)
     expect wrap(words, hint_width).size <= hint_rows
     expect words.contains("fill in the card") == (due is none)
     Due { kind, pages } = due else return

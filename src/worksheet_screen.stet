@@ -3,9 +3,9 @@ import shading { srgb }
 import ./answer { Reader, reader_count }
 import ./book { BookmarkPages, page_count }
 import ./captions
-import ./explanation
 import ./game { Game }
 import ./hint { Hint }
+import ./hint_words
 import ./line_breaks { wrap }
 import ./sheet { Pen, Sheet }
 import ./voices
@@ -32,7 +32,7 @@ pub fn draw(edit screen: Sheet, state: Game) {
 }
 
 fn add_hint(edit screen: Sheet, given: Hint, bookmarks: BookmarkPages, top: Int) {
-  lines = wrap(explanation.of(given, bookmarks), width)
+  lines = wrap(hint_words.of(given, bookmarks), width)
   screen.write_lines(1, top, lines, Pen { color: highlighter })
   if given.page() is some(number) {
     screen.write(1, top + lines.size, "Enter opens page {number}.", Pen { color: sheet.dim_chalk })
