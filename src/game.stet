@@ -9,8 +9,8 @@ import ./notebook { Notebook }
 import ./objection { CardObjection }
 import ./order_verdict { WrongOrder }
 import ./page_art
+import ./proofs/nearly_settled { notes_nearly_settle }
 import ./rebuttal
-import ./trail
 import ./volume { Volume }
 import ./worksheet { Cursor, Worksheet }
 
@@ -49,8 +49,8 @@ pub type Game {
   pub readonly scroll: Size = 0,
 }
   claim @scroll <= max_scroll
-  // Hints can finish this book.
-  claim trail.is_laid(@volume.puzzle)
+  // Both the hints and the verdict on an order rest on this.
+  claim notes_nearly_settle(@volume.puzzle)
   // She's only ever told that the true order is right, and only while a bookmark is missing.
   claim if @is_order_confirmed {
     @card.says_order(@volume.puzzle.truth.turns) and not @card.is_full()

@@ -1,16 +1,18 @@
 // A hint corrects one mark, or else takes one step.
+part proofs/hint
+
 import ./answer { Answer, Reader, all_places }
 import ./book { PageNumber }
+import ./proofs/nearly_settled { notes_nearly_settle }
 import ./puzzle { Puzzle }
 import ./step { Step }
-import ./trail
 import ./worksheet { Mark, Square, Worksheet }
 
 pub type Hint = correction(erased: Mark) | step(Step, fills: List<Mark>) | finished
 
 // Makes the hint's changes to the worksheet, too.
 pub fn give(made: Puzzle, edit marked: Worksheet) -> Hint {
-  proved require trail.is_laid(made)
+  proved require notes_nearly_settle(made)
   claim never panics
   claim terminates
   claim (result is :correction(_)) == not (old marked).agrees_with(made.truth)
@@ -55,7 +57,7 @@ pub fn give(made: Puzzle, edit marked: Worksheet) -> Hint {
 
   if not all_squares().any(square => marked.can_fill(square)) { return :finished }
   taken = step.next(made.book, marked) else {
-    proof trail.leads_to_the_end(made, marked)
+    proof stuck_only_when_full(made, marked)
     panic("the steps can finish any book that's invented")
   }
 

@@ -1,7 +1,7 @@
 // What really happened over the summer, and the book that it leaves behind.
 import ./answer { Answer, Place, Reader }
 import ./book { Book, Bookmark, BookmarkPages, Note, Page, PageNumber, Stain, page_count }
-import ./layout
+import ./proofs/layout
 
 pub data Jotting { writer: Reader, page: PageNumber }
 

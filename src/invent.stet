@@ -9,8 +9,8 @@ import random { Rng }
 import ./answer { Answer, Place, Reader, all_rankings, reader_count }
 import ./book { Book, BookmarkPages, Liquid, PageNumber, Stain }
 import ./history { History, Jotting }
+import ./proofs/nearly_settled { notes_nearly_settle }
 import ./puzzle { Puzzle }
-import ./trail
 import ./wordings
 
 // The same number always gives the same book.
@@ -26,7 +26,7 @@ const idle_notes_each = 2
 pub fn new_puzzle(number: BookNumber) -> Puzzle {
   claim has_one_spill_each(result.book)
   claim wordings.are_enough_for(result.book)
-  claim trail.is_laid(result)
+  claim notes_nearly_settle(result)
 
   var rng = random.new(number)
   rankings = all_rankings()
@@ -37,7 +37,7 @@ pub fn new_puzzle(number: BookNumber) -> Puzzle {
     found = Puzzle.of(summer) else continue
     if not wordings.are_enough_for(found.book) { continue }
     proof a_full_set_has_one_spill_each(found.book, summer.spills)
-    proof lays_a_trail(summer, found)
+    proof its_book_is_nearly_settled(summer, found)
     return found
   }
 }
@@ -58,29 +58,6 @@ pub spec fn has_one_spill_each(returned: Book) -> Bool {
 spec fn has_spilled(returned: Book, reader: Reader, liquid: Liquid) -> Bool {
   any stain: Stain {
     returned.has_stain(stain) and stain.spiller == reader and stain.liquid == liquid
-  }
-}
-
-// There's one for each reader, with the coffee first.
-spec fn is_full_set(spills: [Stain]) -> Bool {
-  spills.size == reader_count and every i in 0..reader_count {
-    (spills[i].liquid is :coffee) == (i < 3)
-      and every j in 0..i { spills[i].spiller != spills[j].spiller }
-  }
-}
-
-proof fn a_full_set_has_one_spill_each(returned: Book, spills: [Stain]) {
-  require is_full_set(spills), every stain: Stain { returned.has_stain(stain) == spills.has(stain) }
-  claim has_one_spill_each(returned)
-
-  prove every reader: Reader {
-    has_spilled(returned, reader, :coffee)
-      == (spills[0].spiller == reader or spills[1].spiller == reader or spills[2].spiller == reader)
-  }
-
-  prove every reader: Reader {
-    has_spilled(returned, reader, :seawater)
-      == (spills[3].spiller == reader or spills[4].spiller == reader or spills[5].spiller == reader)
   }
 }
 

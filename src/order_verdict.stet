@@ -9,11 +9,11 @@ import ./book {
 }
 import ./card_verdict
 import ./in_coffee { InCoffee }
-import ./layout
 import ./objection { NoteObjection }
+import ./proofs/layout
+import ./proofs/nearly_settled { notes_nearly_settle }
 import ./puzzle { Puzzle }
 import ./shortlist { Shortlist }
-import ./trail
 
 // What the book has against an order. The first two need just one page, whoever left the bookmarks.
 // None of them holds a bookmark's true owner, so no rebuttal can let that slip.
@@ -27,7 +27,7 @@ pub data WrongOrder { page: PageNumber, reason: OrderObjection }
 
 // Returns none for the right order. The reasons that are easier to check go first.
 pub fn judge(made: Puzzle, turns: Ranking) -> WrongOrder? {
-  proved require trail.is_laid(made)
+  proved require notes_nearly_settle(made)
   claim never panics
   claim (result is none) == (turns == made.truth.turns)
   claim if result is some(wrong) {

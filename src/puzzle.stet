@@ -2,8 +2,8 @@
 import ./answer { Answer, Ranking, all_rankings }
 import ./book { Book, Stain, explains_book }
 import ./history { History }
-import ./layout
 import ./objection
+import ./proofs/layout
 
 pub type Puzzle { pub readonly book: Book, pub readonly truth: Answer }
   // The book allows the true answer, and no other.

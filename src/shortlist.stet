@@ -5,8 +5,8 @@ part proofs/shortlist
 import ./answer { Place, Ranking, Reader, reader_count, swapped }
 import ./book { Book, PageNumber, notes_allow }
 import ./furthest_note { FurthestNote }
+import ./proofs/nearly_settled { notes_nearly_settle }
 import ./puzzle { Puzzle }
-import ./trail
 
 // `readers` left the bookmarks from `first` to `last`, in some order, and `notes` show it.
 pub data Shortlist { first: Place, last: Place, readers: List<Reader>, notes: List<FurthestNote> }

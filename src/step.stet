@@ -1,9 +1,11 @@
 // The steps of reasoning that a hint can take. This module sees the book, and never its answer.
+part proofs/step
+
 import ./answer { Answer, Place, Reader, all_places }
 import ./book { Book, BookmarkPages, Note, Page, PageNumber, Stain, explains }
 import ./furthest_note { FurthestNote }
 import ./in_coffee { InCoffee }
-import ./layout
+import ./proofs/layout
 import ./worksheet { Mark, Worksheet }
 
 pub type Step =
@@ -123,18 +125,6 @@ pub spec fn Step.is_shown_by(self, returned: Book) -> Bool {
 pub spec fn Step.allows(self, guess: Answer, returned: Book) -> Bool {
   @premises().all(mark => mark.agrees_with(guess))
     and if @page() is some(number) { explains(guess, returned.page(number), returned.bookmarks) }
-}
-
-pub proof fn conclusions_follow(step: Step, returned: Book, guess: Answer) {
-  require layout.is_sound(returned), step.is_shown_by(returned), step.allows(guess, returned)
-  claim every mark in step.conclusions(returned.bookmarks) {
-    if mark.square.takes_mark() { mark.agrees_with(guess) }
-  }
-
-  if step is :only_owner_left(owner, place) {
-    true_owner = guess.stops.reader_at(place)
-    prove if true_owner != owner { step.premises().has(owns(true_owner, place, false)) }
-  }
 }
 
 pub fn Step.can_be_taken(self, marked: Worksheet, bookmarks: BookmarkPages) -> Bool {

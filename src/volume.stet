@@ -3,8 +3,8 @@ import random
 import ./invent { BookNumber }
 import ./keepsake { Keepsake }
 import ./novel { Novel }
+import ./proofs/nearly_settled { notes_nearly_settle }
 import ./puzzle { Puzzle }
-import ./trail
 import ./wordings { Wordings }
 
 pub data Volume {
@@ -16,7 +16,7 @@ pub data Volume {
 }
 
 pub fn Volume.new(number: BookNumber) -> Volume {
-  claim trail.is_laid(result.puzzle)
+  claim notes_nearly_settle(result.puzzle)
 
   found = invent.new_puzzle(number)
 

@@ -1,4 +1,5 @@
-// What a draft's notes have to show, for hints to be able to finish its book.
+// Every invented book has one spill for each borrower, and notes that nearly settle it. Both the
+// hints and the verdict on an order rest on the second.
 part of invent
 
 // The notes link every pair of neighbors but one, and show how far all but one reader got.
@@ -48,7 +49,7 @@ spec fn only_adds_notes(before: History, after: History) -> Bool {
     }
 }
 
-proof fn lays_a_trail(summer: History, made: Puzzle) {
+proof fn its_book_is_nearly_settled(summer: History, made: Puzzle) {
   require leaves_two_things_open(summer),
     made.truth == summer.truth,
     made.book.bookmarks == summer.bookmarks
@@ -57,7 +58,7 @@ proof fn lays_a_trail(summer: History, made: Puzzle) {
     made.book.page(jotting.page).has_note_by(jotting.writer) == summer.jottings.has(jotting)
   }
 
-  claim trail.is_laid(made)
+  claim notes_nearly_settle(made)
 
   prove every page: PageNumber {
     every spill in summer.spills {
@@ -71,21 +72,44 @@ proof fn lays_a_trail(summer: History, made: Puzzle) {
     every writer: Reader {
       every other: Reader {
         if meets(summer, page, writer, other) {
-          trail.links(made.book.page(page), writer, other)
-            and trail.links(made.book.page(page), other, writer)
+          nearly_settled.links(made.book.page(page), writer, other)
+            and nearly_settled.links(made.book.page(page), other, writer)
         }
       }
     }
   }
 
   prove every gap in 1..reader_count {
-    if has_links(summer, gap) { trail.links_neighbors(made, gap) }
+    if has_links(summer, gap) { nearly_settled.links_neighbors(made, gap) }
   }
 
   prove every quiet: Reader {
     if summer.truth.stops.place_of(quiet) > 0
         and every reader: Reader { shows_stop(summer, reader, quiet) } {
-      trail.shows_stops(made, quiet)
+      nearly_settled.shows_stops(made, quiet)
     }
+  }
+}
+
+// There's one for each reader, with the coffee first.
+spec fn is_full_set(spills: [Stain]) -> Bool {
+  spills.size == reader_count and every i in 0..reader_count {
+    (spills[i].liquid is :coffee) == (i < 3)
+      and every j in 0..i { spills[i].spiller != spills[j].spiller }
+  }
+}
+
+proof fn a_full_set_has_one_spill_each(returned: Book, spills: [Stain]) {
+  require is_full_set(spills), every stain: Stain { returned.has_stain(stain) == spills.has(stain) }
+  claim has_one_spill_each(returned)
+
+  prove every reader: Reader {
+    has_spilled(returned, reader, :coffee)
+      == (spills[0].spiller == reader or spills[1].spiller == reader or spills[2].spiller == reader)
+  }
+
+  prove every reader: Reader {
+    has_spilled(returned, reader, :seawater)
+      == (spills[3].spiller == reader or spills[4].spiller == reader or spills[5].spiller == reader)
   }
 }

@@ -73,7 +73,8 @@ proof fn only_coffee_is_left(returned: Book, guess: Answer, number: PageNumber) 
 }
 
 proof fn one_bookmark_is_exact(made: Puzzle, turns: Ranking, number: PageNumber) {
-  require trail.is_laid(made), allows_order(turns, made.book.page(number), made.book.bookmarks)
+  require notes_nearly_settle(made),
+    allows_order(turns, made.book.page(number), made.book.bookmarks)
 
   spec reason = from_one_bookmark(made.book, turns, number)
   claim (reason is none) == allows_order_and_notes(turns, made.book, number)
@@ -117,7 +118,7 @@ spec fn is_true_pair(
 // The true dealing fails on this page, but some other that the notes allow doesn't. That one has to
 // fail on another page, since the book has just one answer.
 proof fn two_bookmarks_are_enough(made: Puzzle, turns: Ranking, number: PageNumber) {
-  require trail.is_laid(made)
+  require notes_nearly_settle(made)
   require every other: PageNumber { allows_order_and_notes(turns, made.book, other) }
   require not explains(Answer { ..made.truth, turns }, made.book.page(number), made.book.bookmarks)
   claim is_true_pair(from_two_bookmarks(made.book, turns, number), made.book, turns, number)
@@ -146,7 +147,7 @@ proof fn two_bookmarks_are_enough(made: Puzzle, turns: Ranking, number: PageNumb
 proof fn both_are_open(made: Puzzle, guess: Answer, number: PageNumber, other: PageNumber) {
   spec returned = made.book
 
-  require trail.is_laid(made), notes_allow(guess.stops, returned)
+  require notes_nearly_settle(made), notes_allow(guess.stops, returned)
   require allows_order_and_notes(guess.turns, returned, other)
   require not explains(
     Answer { ..made.truth, turns: guess.turns },

@@ -2,7 +2,7 @@
 part of shortlist
 
 pub proof fn is_exact(made: Puzzle, place: Place) {
-  require trail.is_laid(made)
+  require notes_nearly_settle(made)
 
   spec listed = of(made.book, place)
   claim listed.first <= place <= listed.last <= listed.first + 1
@@ -85,7 +85,7 @@ spec fn have_all_passed(made: Puzzle, place: Int) -> Bool {
 }
 
 proof fn notes_fall_one_short_at_most(made: Puzzle) {
-  require trail.is_laid(made)
+  require notes_nearly_settle(made)
   claim every reader: Reader {
     bookmarks_passed(made.book, reader) <= made.truth.stops.place_of(reader)
   }

@@ -1,6 +1,6 @@
 // How the marks lie in any book, whatever its answer. `explains` takes these for granted.
-import ./answer { Place }
-import ./book { Book, Note, Page, PageNumber }
+import ../answer { Place }
+import ../book { Book, Note, Page, PageNumber }
 
 pub spec fn is_sound(returned: Book) -> Bool {
   is_numbered_in_order(returned)

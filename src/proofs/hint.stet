@@ -3,56 +3,17 @@
 // Having one answer isn't enough for that, since a book could need her to try out cases. But an
 // invented book's notes leave only two things open. Swapping either one gives a wrong answer, so
 // some bookmark in coffee has to contradict it, and one of those bookmarks then gives a step.
-import ./answer { Answer, Place, Reader, reader_count, swapped }
-import ./book { Book, Page, PageNumber, explains, page_count }
-import ./furthest_note { FurthestNote }
-import ./in_coffee { InCoffee }
+part of hint
+
+import ../answer { Place, reader_count, swapped }
+import ../book { Page, explains, page_count }
+import ../furthest_note { FurthestNote }
+import ../in_coffee { InCoffee }
 import ./layout
-import ./puzzle { Puzzle }
-import ./step { Step }
-import ./worksheet { Mark, Square, Worksheet }
-
-// The notes leave open just the order of two neighbors, and the owners of two bookmarks.
-pub spec fn is_laid(made: Puzzle) -> Bool {
-  (any gap in 1..reader_count { links_neighbors(made, gap) })
-    and any quiet: Reader { shows_stops(made, quiet) }
-}
-
-// The notes put each borrower after the one before, except for the one whose turn is `gap`.
-pub spec fn links_neighbors(made: Puzzle, gap: Int) -> Bool {
-  every first: Reader {
-    every second: Reader {
-      if turn(made, first) + 1 == turn(made, second) and turn(made, second) != gap {
-        any number: PageNumber { links(made.book.page(number), first, second) }
-      }
-    }
-  }
-}
-
-pub spec fn links(page: Page, one: Reader, other: Reader) -> Bool {
-  (page.has_note_by(one) and (page.has_note_by(other) or page.stain?.spiller == other))
-    or (page.has_note_by(other) and page.stain?.spiller == one)
-}
-
-// Everyone wrote beyond the bookmarks before their own, though the quiet one may skip the nearest.
-pub spec fn shows_stops(made: Puzzle, quiet: Reader) -> Bool {
-  stop(made, quiet) > 0 and every reader: Reader {
-    every place: Place {
-      if place < stop(made, reader) - if reader == quiet { 1 } else { 0 } {
-        any number: PageNumber {
-          made.book.bookmarks[place] < number and made.book.page(number).has_note_by(reader)
-        }
-      }
-    }
-  }
-}
-
-spec fn turn(made: Puzzle, reader: Reader) -> Place { made.truth.turns.place_of(reader) }
-
-spec fn stop(made: Puzzle, reader: Reader) -> Place { made.truth.stops.place_of(reader) }
+import ./nearly_settled { links, links_neighbors, shows_stops, stop, turn }
 
 // Every mark is true, and no step can be taken.
-pub spec fn is_stuck(made: Puzzle, marked: Worksheet) -> Bool {
+spec fn is_stuck(made: Puzzle, marked: Worksheet) -> Bool {
   marked.agrees_with(made.truth) and step.has_none_left(made.book, marked)
 }
 
@@ -70,8 +31,8 @@ spec fn is_settled(made: Puzzle, marked: Worksheet, reader: Reader) -> Bool {
     and every other: Reader { has_owner(marked, other, stop(made, reader)) }
 }
 
-pub proof fn leads_to_the_end(made: Puzzle, marked: Worksheet) {
-  require is_laid(made), is_stuck(made, marked)
+proof fn stuck_only_when_full(made: Puzzle, marked: Worksheet) {
+  require notes_nearly_settle(made), is_stuck(made, marked)
   claim marked.is_full()
 
   prove every gap in 1..reader_count {

@@ -1,11 +1,11 @@
 // The rules on the librarian's slip, applied to the clues alone, and the proof that they settle
 // every book. They're stated apart from `explains` on purpose, since that knows whose stain is
 // whose, and the player has to find out.
-import ./answer { Answer, Place, Reader }
-import ./book { Book, PageNumber, explains, page_count }
-import ./clue { Clue, Direction }
+import ../answer { Answer, Place, Reader }
+import ../book { Book, PageNumber, explains, page_count }
+import ../clue { Clue, Direction }
+import ../puzzle { Puzzle }
 import ./layout
-import ./puzzle { Puzzle }
 
 pub proof fn the_clues_allow_only_the_truth(made: Puzzle, guess: Answer) {
   claim fits_all(guess, clues_in(made.book)) == (guess == made.truth)
