@@ -6,7 +6,7 @@
 part proofs/invent
 
 import random { Rng }
-import ./answer { Answer, Place, Reader, all_rankings, reader_count }
+import ./answer { Answer, Place, Reader, all_places, all_rankings, reader_count }
 import ./book { Book, BookmarkPages, Liquid, PageNumber, Stain }
 import ./history { History, Jotting }
 import ./proofs/nearly_settled { notes_nearly_settle }
@@ -18,6 +18,19 @@ pub type BookNumber = Int where it >= 1
 
 const bookmark_spacing = 35
 const bookmark_jitter = 9
+
+// Two turns with the book, the earlier one first.
+type TurnPair = (Place, Place)
+
+// Pairs are drawn by position, so another order here would give every number another book.
+const all_pairs: List<TurnPair> =
+  all_places.flat_map(later => all_places[..later].map(earlier => (earlier, later)))
+
+const neighbor_pairs = all_pairs.filter(((earlier, later)) => later == earlier + 1)
+const other_pairs = all_pairs.filter(((earlier, later)) => later > earlier + 1)
+
+// One pair of neighbors is left for the coffee to settle.
+const neighbor_links = neighbor_pairs.size - 1
 
 // Pairs who weren't neighbors aren't needed, but they give the player somewhere to start.
 const spare_links = 5
@@ -150,44 +163,24 @@ fn Draft.spill_at_first(edit self, sources: [PageNumber], stain: Stain) -> Bool 
   false
 }
 
-// Leaves evidence of who came first, for all but one pair of neighbors and for some other pairs.
+// Chooses all but one pair of neighbors, and then some other pairs.
+fn choose_pairs(edit rng: Rng) -> List<TurnPair> {
+  claim any gap in 1..reader_count { has_neighbors_but(result, gap) }
+
+  pairs = rng.sample(neighbor_pairs, neighbor_links) + rng.sample(other_pairs, spare_links)
+  proof one_pair_is_left_out(pairs)
+  pairs
+}
+
+// Leaves evidence of who came first, in each of the chosen pairs.
 fn Draft.add_links(edit self, edit rng: Rng) -> Bool {
   claim only_adds_notes(old @summer, @summer)
   claim if result {
     any gap in 1..reader_count { has_links(@summer, gap) }
   }
 
-  var neighbors = List<(Place, Place)>(), others = List<(Place, Place)>()
-  for later in 0..reader_count {
-    invariant neighbors.size == max(later - 1, 0)
-    invariant every i, pair in neighbors { pair.0 == i and pair.1 == i + 1 }
-
-    for earlier in 0..later {
-      invariant neighbors.size == if earlier == later { later } else { later - 1 }
-      invariant every i, pair in neighbors { pair.0 == i and pair.1 == i + 1 }
-
-      if later == earlier + 1 {
-        neighbors.push((earlier, later))
-      } else {
-        others.push((earlier, later))
-      }
-    }
-  }
-
   turns = @summer.truth.turns
-  pairs = rng.sample(neighbors, neighbors.size - 1) + rng.sample(others, spare_links)
-  prove every i in 0..4 { pairs[i].0 + 1 == pairs[i].1 }
-  prove every j in 0..4 {
-    every i in 0..j { pairs[i].1 != pairs[j].1 }
-  }
-
-  // The later turns of the five pairs of neighbors add up to 15, so this is the one that's left
-  // out.
-  spec gap = 15 - pairs[0].1 - pairs[1].1 - pairs[2].1 - pairs[3].1
-  prove 1 <= gap < reader_count and every turn in 1..reader_count {
-    turn == gap or any i in 0..4 { pairs[i].1 == turn and pairs[i].0 == turn - 1 }
-  }
-
+  pairs = choose_pairs(edit rng)
   for done, (earlier, later) in pairs {
     invariant only_adds_notes(old @summer, @summer)
     invariant every i in 0..done {
@@ -197,26 +190,7 @@ fn Draft.add_links(edit self, edit rng: Rng) -> Bool {
     if not @link(edit rng, turns.reader_at(earlier), turns.reader_at(later)) { return false }
   }
 
-  prove every i in 0..4 {
-    has_link(@summer, turns.reader_at(pairs[i].0), turns.reader_at(pairs[i].1))
-  }
-
-  prove every first: Reader {
-    every second: Reader {
-      if turns.place_of(first) + 1 == turns.place_of(second) and turns.place_of(second) != gap {
-        has_link(@summer, first, second)
-      }
-    }
-  } by {
-    prove turns.reader_at(turns.place_of(first)) == first
-      and turns.reader_at(turns.place_of(second)) == second
-    prove any i in 0..4 {
-      pairs[i].0 == turns.place_of(first) and pairs[i].1 == turns.place_of(second)
-    }
-  }
-
-  prove has_links(@summer, gap)
-
+  proof linked_pairs_leave_one_gap(@summer, pairs)
   true
 }
 

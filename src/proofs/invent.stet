@@ -49,6 +49,56 @@ spec fn only_adds_notes(before: History, after: History) -> Bool {
     }
 }
 
+// Every pair of neighbors is among them, except perhaps the one whose later turn is `gap`.
+spec fn has_neighbors_but(pairs: [TurnPair], gap: Int) -> Bool {
+  every turn in 1..reader_count {
+    turn == gap or any i in 0..pairs.size { pairs[i].0 == turn - 1 and pairs[i].1 == turn }
+  }
+}
+
+proof fn one_pair_is_left_out(pairs: [TurnPair]) {
+  require pairs.size >= neighbor_links
+  require every i in 0..neighbor_links { pairs[i].0 + 1 == pairs[i].1 }
+  require every j in 0..neighbor_links {
+    every i in 0..j { pairs[i].1 != pairs[j].1 }
+  }
+
+  claim any gap in 1..reader_count { has_neighbors_but(pairs, gap) }
+
+  // The later turns of the five pairs of neighbors add up to 15, so this is the one that's left
+  // out.
+  gap = 15 - pairs[0].1 - pairs[1].1 - pairs[2].1 - pairs[3].1
+  prove 1 <= gap < reader_count and has_neighbors_but(pairs, gap)
+}
+
+proof fn linked_pairs_leave_one_gap(summer: History, pairs: [TurnPair]) {
+  spec turns = summer.truth.turns
+
+  require any gap in 1..reader_count { has_neighbors_but(pairs, gap) }
+  require every i in 0..pairs.size {
+    has_link(summer, turns.reader_at(pairs[i].0), turns.reader_at(pairs[i].1))
+  }
+
+  claim any gap in 1..reader_count { has_links(summer, gap) }
+
+  prove every gap in 1..reader_count {
+    every first: Reader {
+      every second: Reader {
+        turn = turns.place_of(second)
+        if has_neighbors_but(pairs, gap) and turns.place_of(first) + 1 == turn and turn != gap {
+          has_link(summer, first, second)
+        }
+      }
+    }
+  } by {
+    prove turns.reader_at(turns.place_of(first)) == first
+      and turns.reader_at(turns.place_of(second)) == second
+    prove any i in 0..pairs.size {
+      pairs[i].0 == turns.place_of(first) and pairs[i].1 == turns.place_of(second)
+    }
+  }
+}
+
 proof fn its_book_is_nearly_settled(summer: History, made: Puzzle) {
   require leaves_two_things_open(summer),
     made.truth == summer.truth,
