@@ -1,5 +1,6 @@
-// What each key does.
-import extra/tui { Key }
+// What each key does in the game. q isn't here, since quitting.stet takes it first, on every
+// screen.
+import extra/tui { Event, Key }
 import ./answer { Reader }
 import ./book
 import ./game { Game, Screen }
@@ -19,6 +20,16 @@ const leaf_step = 10
 
 // About one column of the edge.
 const edge_step = 3
+
+// The wheel counts as the arrows.
+pub fn of(event: Event) -> Key? {
+  match event {
+    :key(key, :plain) => key
+    :mouse(mouse) if mouse.act is :scroll_up => :up
+    :mouse(mouse) if mouse.act is :scroll_down => :down
+    else => none
+  }
+}
 
 pub fn press(edit state: Game, key: Key) {
   // The one way to win is to press Enter on a card that has the true answer, and that always does.

@@ -1,4 +1,4 @@
-import extra/tui { Event, Key }
+import extra/tui { Key }
 import ./any_play { Columns, Rows, at_work }
 import ./player { Player, Presses, down, keys_for, left, screen_after, wheel_down }
 
