@@ -1,145 +1,97 @@
 # The Much Borrowed Book
 
-A deduction game for the terminal. A novel comes back to a beach library full of coffee, seawater,
-bookmarks and marginal notes. Work out the order of its six borrowers, and the page where each gave
-up. A wrong answer is met with a page that contradicts it. You can try the order by itself, before
-you deal the bookmarks. There's a worksheet to reason on, and hints that explain the next step.
+This is a deduction game for the terminal. Ada, Bram, Cleo, Dev, Edie and Fitz each borrowed a
+240-page novel once over the summer, and none of them finished it. From the marks that they left,
+you work out the order in which they had it, and the page where each gave up.
 
-    stet build      # writes tmp/main
-    tmp/main        # a book at random
-    tmp/main 7      # book No. 7, which is the same every time
+## How to play
+You need a window of at least 80 by 24. Color helps, but you can play without it. Nothing is saved.
 
-It needs a window of at least 80 by 24. It looks best in 24-bit color, and can be played with none.
-The first screen gives the rules.
+The first screen gives the rules, and a caption beside each page says what's on it.
+- Each borrower left an unsigned bookmark where they gave up, and wrote nothing beyond it.
+- Notes are signed, and a later note bends around an earlier one.
+- A spill soaks the pages around it, and whoever spilled it owns up on the page where it landed.
+- Seawater blurs the ink that's already there. Coffee browns that ink, and stains earlier bookmarks.
 
-| Key | In the book | On the card | On the worksheet |
-|-|-|-|-|
-| ← → | turn a page | turn the notebook's leaves | move the cursor |
-| ↑ ↓, or the wheel | scroll | choose a row | move the cursor |
-| PgUp, PgDn, Home, End | ten pages, or to a cover | | |
-| n, p | the next or previous note or bookmark | | |
-| z | zoom out to the book's edge, and back | | |
-| r | show or put away the whole reason for a rebuttal, if its banner offers one | | |
-| j | jot the page in your notebook, or cross it out | | |
-| a to f | | put that borrower on this row | |
-| 1 to 6 | | give this row a bookmark | |
-| o | | | mark yes |
-| x | | erase this row's bookmark | mark no |
-| Space | turn a page | | erase the mark |
-| h | | | take a hint |
-| Enter | | hand in your answer, or the order alone if anyone lacks a bookmark | open the hint's page |
-| Tab | go to the card | go back to the book | |
-| w | open the worksheet | the same | go back, as Esc does |
-| ?, q | the rules, quit | the same | the same |
+You give your answer on the library card, which has a row for each turn with the book. If anyone on
+it lacks a bookmark, you hand in the order alone. A wrong answer opens the book at a page that
+contradicts it, with a rebuttal that says why, and you can try again. The worksheet is a place to
+reason, and to ask for a hint. It has one grid for who came before whom, and one for who left which
+bookmark.
 
-On the worksheet, the cursor is in brackets, and the squares that a hint changed are between stars.
+| Where | Keys |
+|-|-|
+| In the book | ← → or Space turn a page, and ↑ ↓ or the wheel scroll. PgUp and PgDn turn ten pages, and Home and End go to a cover. `n` and `p` find the next or previous note or bookmark. `z` zooms out to the book's edge, and back. `j` jots the page in your notebook, or crosses it out. `r` shows or hides a rebuttal's whole reason, if it offers one. Tab opens the card, and `w` the worksheet. |
+| On the card | ↑ ↓ choose a row. `a` to `f` put that borrower on it, `1` to `6` give it a bookmark, and `x` erases the bookmark. Enter hands the card in. ← → turn the notebook's leaves. Tab goes back to the book, and `w` opens the worksheet. |
+| On the worksheet | The arrows move the brackets. `o` marks yes, `x` marks no, and Space erases. `h` takes a hint, which puts stars on the squares that it changes, and Enter opens its page. `w` or Esc goes back. |
+| Anywhere | `?` shows the rules, and `q` quits. |
 
-A rebuttal that takes two bookmarks opens at the one that the borrower it names really left, so a
-player who knows that can tell more than its words say.
+## An example
+A number always gives the same book. Without one, you get a book at random.
+
+    stet build
+    tmp/main 7
+
+1. Press Space to close the rules, and → six times. On page 7, "Bram owns up to the seawater."
+2. Press → three more times. On page 10, "Dev's note is blurred by seawater from an earlier page."
+   So Dev had the book before Bram.
+3. Press `w` and `h`. The hint agrees: "So Dev came before Bram." Press `w` to go back.
+4. Press Tab, type `efdabc`, and press Enter to try that order. Page 114 opens, with "NOT SO. The
+   notes make this bookmark Fitz's, but in your order Fitz can't have left it." Press `r` to see
+   why.
+5. Press Tab, type `edfabc`, and press Enter. The card says "That's the right order."
+6. Type `463512` to give each row its bookmark, and press Enter. The ending says "Solved in 3 tries,
+   with 1 hint." It then plays the summer back. Press `n` for the next book, or `q` to quit.
+
+When a rebuttal says that a borrower can have left neither of two bookmarks, it opens at the one
+that they really left, so a player who knows this can tell more than its words say.
 
 ## What's proved
-The proofs cover what's in a book, how a card is judged, and what a hint does. The words and the
-drawing are only tested. Keys are covered only where a rule below mentions them. So it's only tested
-that Enter does nothing but hand in the card, and that `h` does nothing but give a hint.
-
-The proofs state the game's rules twice: for a book in src/book.stet (`explains`), and for its clues
-in src/deduction.stet. A clue is what a page's caption tells her, before it's put in words.
-
-**The book**
-- It has all of the notes and stains in its hidden history, and no others. Nobody writes or spills
-  beyond the page where they gave up, and nobody finishes it.
-- Each borrower spills once, three of them coffee and three seawater. No two stains share a page.
-- No page contradicts the true answer. No note bends around a later one, a spill spoils exactly
-  the ink that was there before it, and coffee stains exactly the bookmarks that were.
-- Its pages are numbered in order, and each bookmark is on just the page that's listed for it.
-
-**The clues**
-- The page where a spill landed has its spiller's note, and no other. Following a stain the way that
-  its clue points leads to that apology, and never to someone else's.
-- The clues alone fit the true answer, and no other order or stopping pages. A book with a second
-  answer is thrown away as it's made.
-
-**The card**
-- Everyone is on it once, and no two share a bookmark. A borrower or a bookmark goes on the row that
-  she chose, and the other borrowers keep their order. What's handed in is what the rows say.
-- Enter on a card with the true answer solves the book, and no other key or card does. The ending is
-  shown only for a solved book. That a new book starts unsolved is only tested.
-- Handing in any other full card opens the book at the first page that contradicts it. The rebuttal
-  points to marks that are on that page, and that the card gets wrong.
-
-**The order alone**
-- Handing in the order alone never solves the book, and changes neither the card nor the worksheet.
-  Like a full card, it counts as a try unless the book is solved.
-- The true order leaves her on the card, confirmed as right and with no rebuttal. No other order is
-  ever confirmed. Within a book, the confirmation lasts just until she changes the order or fills
-  the card, and only handing it in again brings it back.
-- A wrong order opens the book at the first page that contradicts it by itself, whoever left the
-  bookmarks. If there's none, it opens at the first that contradicts it in every dealing that the
-  notes allow, or failing that, at the first that does given who really left the bookmarks.
-- The reason points to marks that are in the book, and that the order gets wrong. The pages that it
-  points to contradict the order however the bookmarks are dealt, given whose stain is on them and
-  where the bookmarks are.
-- Where it says whose a bookmark must be, it lists exactly those whom the notes allow. The notes that
-  it cites are their writers' furthest, and are enough to show it.
-
-**The worksheet**
-- "Ada before Bram" and its mirror, "Bram before Ada", are both empty or have opposite marks, and so
-  for every pair. The diagonal has no marks.
-- No key on the worksheet changes the card, and no key in the book or on the card changes the
-  worksheet.
-- Apart from taking a hint, a key there marks or erases just the cursor's square and its mirror,
-  whatever the answer is. A hint stays until the next one, a changed mark or a new book.
-
-**The hints**
-- No hint makes an untrue mark, or changes a true one.
-- If any mark is untrue, a hint erases one such mark and its mirror, and changes nothing else.
-- Otherwise it fills at least one empty square, if there is one. What it fills follows from marks
-  that she already has and at most one page, given whose stain is on it and where the bookmarks are.
-- So in every book, from any worksheet, hints alone end with it full and true, and only then say to
-  fill in the card. src/trail.stet has the argument.
-- A hint is counted just when it changes a mark in an unsolved book.
-
-## What's checked on every book
-A book that fails either check is thrown away as it's made, and it's proved that none gets past.
-- It has no second answer. The search for one is proved to miss none.
-- Each borrower has enough wordings for their notes. Given that, it's proved that every note gets
-  its words, without a panic.
+`stet prove` shows that these hold in every book.
+- The book has just the marks of one hidden history, and no page contradicts the true answer. Nobody
+  writes or spills beyond the page where they gave up, and each borrower spills once.
+- The facts behind the captions fit the true answer and no other. This is checked as each book is
+  made, by a search that's proved to miss no second answer. It's also checked that there are enough
+  different wordings for the notes. A book that fails either check is thrown away.
+- Enter on a card with the true answer solves the book, and nothing else does. Only a solved book
+  shows its ending. Any other full card opens the first page that contradicts it, and its rebuttal
+  rests on marks that are on that page.
+- An order alone never solves the book, or changes the card or the worksheet, and it's confirmed
+  just if it's right. A wrong one opens a page that contradicts it, chosen as NOTES.md says. The
+  pages that its rebuttal rests on contradict it whoever left which bookmark, once you know whose
+  stain is whose and where the bookmarks are. Where it works out a bookmark's owner, it finds
+  exactly those whom the notes allow.
+- The card and the worksheet never change each other. Apart from a hint, a key on the worksheet
+  marks or erases just the chosen square and its mirror, as "Bram before Ada" is of "Ada before
+  Bram", whatever the answer is.
+- A hint erases an untrue mark if there is one. Otherwise it adds true marks, which follow from
+  yours and at most one page, again given the stains' owners and the bookmarks' pages. So hints
+  alone can finish any worksheet.
 
 ## What's only tested
-- That every number gives a book. slow/shelf.stet, which the gate doesn't run, makes all 99,999 that
-  can come up at random.
-- That the bookmarks are needed to solve a book, and that nobody says the same thing twice.
-- The words. Every possible caption is read back as its clue, and rebuttals are compared with what
-  the page and the guess show. A solver with reasoning of its own solves generated books from their
-  captions, and five books from the screen.
-- That an order's rebuttal puts all of its reason in words, with the apology's page, and says no more
-  about who left a bookmark. It's read from the screen, and checked from just the pages that it names.
-- That `r` shows the whole reason, which fits, covers no clue and isn't a try.
-- That the card shows the right message.
-- That the marks are drawn, show without color, and stay clear of a rebuttal's banner. This is tried
-  on generated books, and on every blot, keepsake and reply. Without color, the rim of the largest
-  blots can be just a few dots, so there she relies on the caption.
-- That the banner covers only the foot of its own page, in any window and however she scrolls.
-- Which hint comes first, and its words. A tutor with reasoning of its own works out from the
-  captions which kind of step is due, and which pages it has to name. Each kind's sentences, with
-  the marks that they name, are checked on an example.
-- That the worksheet's screen shows its marks, its cursor and its hint, and gives nothing else away.
-  The same keys are played in two books with different answers.
-- That the terminal's keys and wheel reach the game, that `q` asks before any work is lost, and
-  that any other key stays.
-- That nothing moves on in a window that's too small.
-- Which key makes which entry on the card, the other keys, and the rest of the screen.
+`stet test` covers the rest, on examples and on generated books.
+- All of the words are only tested. Models with reasoning of their own solve books from the
+  captions, check rebuttals against the pages that they name, and work out which hint should come
+  next.
+- So is the drawing, such as that every mark shows without color, and that a rebuttal hides no clue.
+  Without color, the largest blots can be just a few dots, so there you rely on the caption.
+- So is all else that the keys do, and so are the question that `q` asks before work is lost, the
+  ending's replay and windows that are too small.
+- It's only tested that a book can't be solved without its bookmarks, that no note is repeated, and
+  that every number gives a book. slow/shelf.stet makes all 99,999 that can come up at random.
 
 ## The code
+Tests are in a .tests file that's named for their subject. The models are detective, referee and
+tutor.
+
 | In src/ | What it has |
 |-|-|
-| answer, book, history | An answer, the visible book with its rules, and the summer behind it |
-| objection, puzzle, invent | What a page has against an answer, the check for a second answer, and the generator |
-| layout, deduction | How the marks lie in any book, and the proof that the clues settle it |
+| answer, book, in_coffee, furthest_note | An answer, the visible book with its rules, and two kinds of mark |
+| history, invent, puzzle | The hidden summer, its generator, and the check for a second answer |
+| objection, card_verdict, order_verdict, shortlist | Why a full card or an order alone is wrong |
+| step, hint | The steps of reasoning, and the choice of a hint |
+| clue, captions, rebuttal, hint_words, phrases | What the player is told |
 | volume, novel, prose, voices, wordings, keepsake | The printed story, the handwriting and the bookmarks |
-| step, hint, explanation | The steps of reasoning, the choice of a hint, and the words for it |
-| trail, proofs/invent | The proof that hints can finish every book |
-| game, card, notebook, worksheet, keys | The player's state, and what she can do |
-| shortlist, refutation, proofs/shortlist, proofs/refutation | Who can have left a bookmark, and why an order is wrong |
-| clue, captions, rebuttal | What she's told about a page, and the words for it |
-| view, sheet, palette, *_art, *_screen | Drawing |
+| game, card, notebook, worksheet, keys, quitting | The player's state, and what each key does |
+| view, replay, small_window, sheet, palette, line_breaks, \*_art, \*_screen | The terminal and the drawing |
+| proofs/ | Every lemma, and the properties of a book that they share. Nothing there runs |
