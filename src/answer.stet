@@ -27,6 +27,7 @@ pub fn are_distinct(places: [Place; reader_count]) -> Bool {
 
 pub fn Ranking.place_of(self, reader: Reader) -> Place { @places[Int(reader)] }
 
+// Specs use this too. So `came_first` and `is_misplaced` spell it out, and would catch a slip here.
 pub fn Ranking.is_before(self, first: Reader, second: Reader) -> Bool {
   @place_of(first) < @place_of(second)
 }

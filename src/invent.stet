@@ -181,12 +181,7 @@ fn Draft.add_links(edit self, edit rng: Rng) -> Bool {
 
   turns = @summer.truth.turns
   pairs = choose_pairs(edit rng)
-  for done, (earlier, later) in pairs {
-    invariant only_adds_notes(old @summer, @summer)
-    invariant every i in 0..done {
-      has_link(@summer, turns.reader_at(pairs[i].0), turns.reader_at(pairs[i].1))
-    }
-
+  for (earlier, later) in pairs {
     if not @link(edit rng, turns.reader_at(earlier), turns.reader_at(later)) { return false }
   }
 

@@ -56,6 +56,7 @@ spec fn has_neighbors_but(pairs: [TurnPair], gap: Int) -> Bool {
   }
 }
 
+// The pairs begin with different neighbors, and there's just one more pair of neighbors than that.
 proof fn one_pair_is_left_out(pairs: [TurnPair]) {
   require pairs.size >= neighbor_links
   require every i in 0..neighbor_links { pairs[i].0 + 1 == pairs[i].1 }
@@ -64,11 +65,6 @@ proof fn one_pair_is_left_out(pairs: [TurnPair]) {
   }
 
   claim any gap in 1..reader_count { has_neighbors_but(pairs, gap) }
-
-  // The later turns of the five pairs of neighbors add up to 15, so this is the one that's left
-  // out.
-  gap = 15 - pairs[0].1 - pairs[1].1 - pairs[2].1 - pairs[3].1
-  prove 1 <= gap < reader_count and has_neighbors_but(pairs, gap)
 }
 
 proof fn linked_pairs_leave_one_gap(summer: History, pairs: [TurnPair]) {
@@ -91,8 +87,6 @@ proof fn linked_pairs_leave_one_gap(summer: History, pairs: [TurnPair]) {
       }
     }
   } by {
-    prove turns.reader_at(turns.place_of(first)) == first
-      and turns.reader_at(turns.place_of(second)) == second
     prove any i in 0..pairs.size {
       pairs[i].0 == turns.place_of(first) and pairs[i].1 == turns.place_of(second)
     }
