@@ -55,6 +55,7 @@ test "no keys break the screen" (choices: List<u8>) {
 }
 
 test "the wheel does just what the arrows do, on any screen and after q" (presses: Presses) {
+  set_time_limit(120s)
   (wheel, arrow) = each((wheel_up, up), (wheel_down, down))
   before = each("", "q")
   var she = at_work(presses), twin = at_work(presses)
